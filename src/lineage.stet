@@ -1,0 +1,149 @@
+// The copies of one title: which was made from which, and how far each can be trusted.
+import time { Date }
+
+// What the checks have shown about a copy's contents.
+pub type Condition = sound | suspect | damaged
+
+// Whether the archive still has a copy.
+pub type Fate = held | lost | discarded
+
+// What a copy is worth on a given day. Only a trusted copy counts toward the policy.
+pub type Standing = trusted | lapsed | suspect | damaged | lost | discarded
+
+// One copy of a title. It's identified by its index in its Lineage.
+pub data Replica {
+  medium: Text,
+  trusted_through: Date,
+  source: Size? = none,  // none if it came from outside the archive
+  condition: Condition = :sound,
+  fate: Fate = :held,
+  // How many copies had been made when this one last passed a check. Unlike a date, that orders a
+  // check and a copy that were made on the same day.
+  copies_at_last_pass: Size? = none,
+}
+
+pub spec fn Replica.is_trusted(self, today: Date) -> Bool {
+  @fate is :held and @condition is :sound and today <= @trusted_through
+}
+
+pub fn Replica.standing(self, today: Date) -> Standing {
+  claim (result is :trusted) == @is_trusted(today)
+
+  match (@fate, @condition) {
+    (:lost, _) => :lost
+    (:discarded, _) => :discarded
+    (:held, :damaged) => :damaged
+    (:held, :suspect) => :suspect
+    (:held, :sound) => if today <= @trusted_through { :trusted } else { :lapsed }
+  }
+}
+
+// The copies are in the order that they were made. Those that are gone stay in the list, because
+// doubt still passes through them to the copies that were made from them.
+pub type Lineage { pub readonly copies: List<Replica> }
+  claim is_well_formed(@copies)
+  claim every at, replica in @copies {
+    if inherits_doubt(@copies, at) { replica.condition != :sound }
+  }
+
+spec fn is_well_formed(copies: [Replica]) -> Bool {
+  every at, replica in copies {
+    (if replica.source is some(source) { source < at })
+      and (if replica.copies_at_last_pass is some(count) {
+        count <= copies.size and replica.condition != :suspect
+      })
+  }
+}
+
+// Whether a copy has never passed a check, and was made since its suspect or damaged source did.
+pub spec fn inherits_doubt(copies: [Replica], at: Int) -> Bool {
+  replica = copies.get(at) else return false
+  from = replica.source else return false
+  source = copies.get(from) else return false
+  replica.copies_at_last_pass is none
+    and source.condition is :suspect | :damaged
+    and not (source.copies_at_last_pass is some(count) and at < count)
+}
+
+pub fn Lineage.new() -> Lineage { Lineage { copies: [] } }
+
+// Adds a copy that came from outside the archive, and is `due` for its first check on that day.
+pub fn Lineage.ingest(edit self, medium: Str, due: Date) {
+  claim @copies == old @copies + [Replica { medium, trusted_through: due }]
+
+  @copies.push(Replica { medium, trusted_through: due })
+}
+
+// Copying isn't a check, so the new copy is trusted no further than its source is.
+pub fn Lineage.duplicate(edit self, from: Size, medium: Str, due: Date) {
+  require from < @copies.size
+
+  spec new = old @copies.size
+  claim @copies.size == new + 1 and @copies[..new] == old @copies
+  claim @copies[new].source == from and @copies[new].copies_at_last_pass is none
+  claim every day: Date {
+    if @copies[new].is_trusted(day) {
+      @copies[from].condition is :sound and day <= @copies[from].trusted_through and day <= due
+    }
+  }
+
+  source = @copies[from]
+  condition: Condition = if source.condition is :sound { :sound } else { :suspect }
+  trusted_through = min(due, source.trusted_through)
+  @copies.push(Replica { medium, trusted_through, source: from, condition })
+}
+
+// Records that a copy passed a check, and is next `due` for one on that day.
+pub fn Lineage.record_pass(edit self, checked: Size, due: Date) {
+  require checked < @copies.size
+
+  claim @copies.size == old @copies.size
+  claim @copies[checked].condition is :sound and @copies[checked].trusted_through == due
+
+  // One copy's check never clears another.
+  claim every at, replica in old @copies { at == checked or @copies[at] == replica }
+
+  @copies[checked] = Replica {
+    ..@copies[checked],
+    condition: :sound,
+    trusted_through: due,
+    copies_at_last_pass: @copies.size,
+  }
+}
+
+// Records that a copy failed a check, and casts doubt on the copies that may share its damage.
+pub fn Lineage.record_failure(edit self, checked: Size) {
+  require checked < @copies.size
+
+  claim @copies.size == old @copies.size
+  claim every at, replica in old @copies {
+    @copies[at] == Replica {
+      ..replica,
+      condition: if at == checked {
+        :damaged
+      } else if replica.condition is :sound and inherits_doubt(@copies, at) {
+        :suspect
+      } else {
+        replica.condition
+      },
+    }
+  }
+
+  @copies[checked].condition = :damaged
+
+  // A copy comes after its source, so one pass reaches every generation.
+  for at in checked + 1..@copies.size {
+    replica = @copies[at]
+    if replica.condition is not :sound or replica.copies_at_last_pass is not none { continue }
+    source = @copies[replica.source else continue]
+    if source.condition is not :sound and at >= (source.copies_at_last_pass else 0) {
+      @copies[at].condition = :suspect
+    }
+  }
+}
+
+pub fn Lineage.set_fate(edit self, at: Size, fate: Fate) {
+  require at < @copies.size
+
+  @copies[at].fate = fate
+}
