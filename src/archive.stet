@@ -1,0 +1,161 @@
+// The state of a whole archive, which is built by recording events in the order that they happened.
+import time { Date }
+import ./events { CopyName, Event, Problem, Target }
+import ./lineage { Lineage }
+import ./policy { Days, Policy, Rule }
+
+pub data Title { class: Text, rule: Rule, lineage: Lineage }
+
+// A tape, a disk or anything else whose copies can all be lost at once.
+pub data Medium {
+  site: Text,
+  check_every: Days,
+  titles: Set<Text> = Set(),  // every title that was ever written to it
+}
+
+pub type Archive {
+  pub readonly policy: Policy,
+  pub readonly today: Date = Date { year: 0, month: 1, day: 1 },
+  pub readonly media: Map<Text, Medium> = Map(),
+  pub readonly titles: Map<Text, Title> = Map(),
+}
+
+// A copy's title, and its index in that title's lineage.
+data CopyId { title: Text, at: Size }
+
+pub fn Archive.new(take policy: Policy) -> Archive { Archive { policy } }
+
+// Lets time pass, so that trust lapses. Time never goes back, since that would revive lapsed trust.
+pub fn Archive.advance_to(edit self, date: Date) {
+  claim fails == (date < old @today)
+  claim identical(self, if succeeds { Archive { ..old self, today: date } } else { old self })
+
+  @check_order(date)
+  @today = date
+}
+
+// Records something that has happened. If it's rejected, the archive stays as it was.
+pub fn Archive.record(edit self, date: Date, event: Event) {
+  claim if succeeds { @today == date } else { identical(self, old self) }
+
+  @check_order(date)
+  match event {
+    :title(name, class) => @add_title(name, class)
+    :medium(name, kind, site) => @add_medium(name, kind, site)
+    :ingested(title, medium) => @ingest(date, title, medium)
+    :copied(source, to) => @duplicate(date, :one(source), to)
+    :passed(target) => @record_pass(date, target)
+    :failed(target) => @record_failure(target)
+  }
+
+  @today = date
+}
+
+fn Archive.check_order(self, date: Date) {
+  if date < @today { fail Problem.out_of_order(date, @today) }
+}
+
+fn Archive.add_title(edit self, name: Str, class: Str) {
+  if @titles.has(name) { fail Problem.duplicate(:title, name) }
+  rule = @policy.classes.get(class) else fail Problem.unknown(:class, class)
+  @titles[name] = Title { class, rule, lineage: Lineage() }
+}
+
+fn Archive.add_medium(edit self, name: Str, kind: Str, site: Str) {
+  if @media.has(name) { fail Problem.duplicate(:medium, name) }
+  check_every = @policy.check_every_days.get(kind) else fail Problem.unknown(:kind, kind)
+  if not @policy.sites.has(site) { fail Problem.unknown(:site, site) }
+  @media[name] = Medium { site, check_every }
+}
+
+fn Archive.ingest(edit self, date: Date, title: Str, medium: Str) {
+  _ = @title(title)
+  due = @medium(medium).next_check(date)
+  @titles[title].lineage.ingest(medium, due)
+  @media[medium].titles.add(title)
+}
+
+fn Archive.duplicate(edit self, date: Date, sources: Target, to: Str) {
+  due = @medium(to).next_check(date)
+  for source in @find_held(sources) {
+    @titles[source.title].lineage.duplicate(source.at, to, due)
+    @media[to].titles.add(source.title)
+  }
+}
+
+fn Archive.record_pass(edit self, date: Date, target: Target) {
+  due = @medium(target.medium()).next_check(date)
+  for id in @find_held(target) {
+    edit lineage = @titles[id.title].lineage
+
+    // A routine check of a whole tape mustn't quietly overrule a known failure.
+    if target is :all_on(_) and lineage.copies[id.at].condition is :damaged { continue }
+    lineage.record_pass(id.at, due)
+  }
+}
+
+fn Archive.record_failure(edit self, target: Target) {
+  // Damage may come to light after a copy is gone, and it still matters to the copies made from it.
+  failed: List<CopyId> = if target is :one(name) { [@find(name)] } else { @find_held(target) }
+  for id in failed { @titles[id.title].lineage.record_failure(id.at) }
+}
+
+pub fn Archive.title(self, name: Str) -> read Title {
+  @titles.get(name) else fail Problem.unknown(:title, name)
+}
+
+fn Archive.medium(self, name: Str) -> read Medium {
+  @media.get(name) else fail Problem.unknown(:medium, name)
+}
+
+fn Medium.next_check(self, date: Date) -> Date {
+  date.plus_days(@check_every) else fail Problem.due_beyond_calendar
+}
+
+// The indexes of the copies that a medium has ever held, oldest first.
+fn Title.copies_on(self, medium: Str) -> List<Size> {
+  var found = List<Size>()
+  for at, replica in @lineage.copies {
+    if replica.medium == medium { found.push(at) }
+  }
+
+  found
+}
+
+fn Archive.find(self, name: CopyName) -> CopyId {
+  found = @title(name.title).copies_on(name.medium)
+  if name.number is none and found.size > 1 { fail Problem.ambiguous_copy(name) }
+  number = name.number else 1
+  if not 1 <= number <= found.size { fail Problem.no_such_copy(name) }
+  CopyId { title: name.title, at: found[number - 1] }
+}
+
+// The copies that a target names and the archive still has. It fails if there are none.
+fn Archive.find_held(self, target: Target) -> List<CopyId> {
+  match target {
+    :one(name) => {
+      id = @find(name)
+      if not @is_held(id) { fail Problem.copy_is_gone(name) }
+      [id]
+    }
+    :all_on(medium) => {
+      held = @held_on(medium)
+      if held.is_empty() { fail Problem.medium_is_empty(medium) }
+      held
+    }
+  }
+}
+
+fn Archive.held_on(self, medium: Str) -> List<CopyId> {
+  var held = List<CopyId>()
+  for title in @medium(medium).titles {
+    for at in @titles[title].copies_on(medium) { held.push(CopyId { title, at }) }
+  }
+
+  held.retain(id => @is_held(id))
+  held
+}
+
+fn Archive.is_held(self, id: CopyId) -> Bool {
+  @titles[id.title].lineage.copies[id.at].fate is :held
+}

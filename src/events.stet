@@ -1,0 +1,66 @@
+// The things that can happen in an archive, and the reasons why a record of one may be rejected.
+import time { Date }
+
+pub type Event =
+  | title(name: Text, class: Text)
+  | medium(name: Text, kind: Text, site: Text)
+  | ingested(title: Text, medium: Text)  // a copy arrived from outside the archive
+  | copied(source: CopyName, to: Text)
+  | passed(Target)
+  | failed(Target)
+
+// `number` tells apart the copies of a title that one medium has held, counting from 1. It may be
+// left out if there has only ever been one.
+pub data CopyName { title: Text, medium: Text, number: Int? = none }
+
+// One copy, or all the copies that a medium holds.
+pub type Target = one(CopyName) | all_on(medium: Text)
+
+pub fn Target.medium(self) -> Str {
+  match self {
+    :one(name) => name.medium
+    :all_on(medium) => medium
+  }
+}
+
+pub CopyName is Shown {
+  fn text(self) -> Text {
+    if @number is some(number) { "{@title}@{@medium}:{number}" } else { "{@title}@{@medium}" }
+  }
+}
+
+pub Target is Shown {
+  fn text(self) -> Text {
+    match self {
+      :one(name) => name.text()
+      :all_on(medium) => medium
+    }
+  }
+}
+
+pub type Noun = title | class | medium | kind | site
+
+pub type Problem =
+  | unknown(Noun, name: Text)
+  | duplicate(Noun, name: Text)
+  | no_such_copy(CopyName)
+  | ambiguous_copy(CopyName)
+  | copy_is_gone(CopyName)
+  | medium_is_empty(Text)
+  | out_of_order(date: Date, latest: Date)
+  | due_beyond_calendar
+
+pub Problem is Shown {
+  fn text(self) -> Text {
+    match self {
+      :unknown(noun, name) => "there is no {noun.name} called {name}"
+      :duplicate(noun, name) => "there is already a {noun.name} called {name}"
+      :no_such_copy(name) => "there is no copy {name}"
+      :ambiguous_copy(name) => "{name} could be several copies: add a number, as in {name}:2"
+      :copy_is_gone(name) => "{name} has been lost or discarded"
+      :medium_is_empty(medium) => "{medium} holds no copies"
+      :out_of_order(date, latest) => "{date} is before {latest}, which the log has already reached"
+      :due_beyond_calendar => "the next check would be due after the year 9999"
+    }
+  }
+}
