@@ -1,0 +1,96 @@
+// The archivist's log: a text with a date and an event on each line.
+import time { Date }
+import ./archive { Archive }
+import ./events { CopyName, Event, Target }
+import ./policy { Policy }
+
+pub data BadSyntax { expected: Text }
+pub data BadLine { number: Int, reason: Text }
+
+pub BadSyntax is Shown {
+  fn text(self) -> Text { "expected {@expected}" }
+}
+
+pub BadLine is Shown {
+  fn text(self) -> Text { "line {@number}: {@reason}" }
+}
+
+// Returns the archive as it stands on `today`. One bad line rejects the whole log, because the line
+// that was skipped could be the failure that matters.
+pub fn replay(take policy: Policy, log: Str, today: Date) -> Archive {
+  var archive = Archive(policy)
+  for index, line in log.trim_prefix("\u{feff}").lines() {
+    number = index + 1
+    entry = parse_line(line) catch e { fail BadLine { number, reason: e.text() } }
+    (date, event) = entry else continue
+    if date > today {
+      fail BadLine { number, reason: "{date} is in the future, as of {today}" }
+    }
+
+    archive.record(date, event) catch e { fail BadLine { number, reason: e.text() } }
+  }
+
+  archive.advance_to(today) catch _ { panic("no entry is later than today") }
+  archive
+}
+
+// Returns none for a line that is blank or only a comment.
+fn parse_line(line: Str) -> (Date, Event)? {
+  var words = line.words().list()
+  if words.find_where(word => word.starts_with("#")) is some(comment) { words.truncate(comment) }
+  first = try words.first()
+  date = Date.parse(first) else fail BadSyntax { expected: "a date, such as 2027-01-31" }
+  (date, parse_event(words[1..]))
+}
+
+fn parse_event(words: [Str]) -> Event {
+  match words {
+    ["title", name, class] => :title(parse_name(name), class)
+    ["medium", name, kind, "at", site] => :medium(parse_name(name), kind, site)
+    ["ingested", title, "to", medium] => :ingested(title, medium)
+    ["copied", source, "to", medium] => :copied(parse_copy(source), medium)
+    ["passed", target] => :passed(parse_target(target))
+    ["failed", target] => :failed(parse_target(target))
+    else => fail BadSyntax { expected: expected_form(words) }
+  }
+}
+
+table Verb | operands: Str {
+  title    | "NAME CLASS"
+  medium   | "NAME KIND at SITE"
+  ingested | "TITLE to MEDIUM"
+  copied   | "TITLE@MEDIUM to MEDIUM"
+  passed   | "[TITLE@]MEDIUM"
+  failed   | "[TITLE@]MEDIUM"
+}
+
+fn expected_form(words: [Str]) -> Text {
+  if words is [word, ..] and Verb.from_name(word) is some(verb) { return "{word} {verb.operands}" }
+  "one of: " + Verb.all.map(verb => verb.name).join(", ")
+}
+
+// Reads MEDIUM, TITLE@MEDIUM or TITLE@MEDIUM:NUMBER.
+pub fn parse_target(word: Str) -> Target {
+  if word.has('@') { :one(parse_copy(word)) } else { :all_on(parse_name(word)) }
+}
+
+fn parse_copy(word: Str) -> CopyName {
+  (title, some(place)) = word.cut('@') else fail BadSyntax { expected: "a copy, as TITLE@MEDIUM" }
+  (medium, suffix) = place.cut(':')
+  var name = CopyName { title: parse_name(title), medium: parse_name(medium) }
+  if suffix is some(digits) {
+    name.number = digits.to_int()
+      else fail BadSyntax { expected: "a copy's number after the colon" }
+  }
+
+  name
+}
+
+fn parse_name(word: Str) -> Text {
+  if word.is_empty()
+      or word.chars.any(c => c is '@' | ':' or c.is_space() or c.is_unsafe_to_print()) {
+    fail BadSyntax { expected: "a name with no @, colon, space or control character" }
+  }
+
+  word
+}

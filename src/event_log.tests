@@ -1,0 +1,88 @@
+import ./fixtures { log_of, opening, replayed }
+import ./lineage { Standing }
+
+fn standings(events: Str, title: Str = "moon") -> List<Standing> {
+  archive = fixtures.archive_after(events)
+  archive.title(title).lineage.copies.map(replica => replica.standing(archive.today))
+}
+
+fn complaint(log: Str) -> Text {
+  _ = replayed(log) catch BadLine(e) { return e.reason }
+  "accepted"
+}
+
+test "comments, blank lines, CR LF and a byte-order mark are skipped" {
+  archive = replayed("\u{feff}# The log\r\n\r\n2025-01-01\ttitle  ep#2 news # a repeat\r\n")
+  expect archive.titles.keys() == ["ep#2"]
+  expect replayed("").today == fixtures.today
+}
+
+test "copies of one title on one medium are told apart by number" {
+  twice = "ingested moon to A; copied moon@A to A"
+  expect standings("{twice}; failed moon@A:2") == [:trusted, :damaged]
+  expect standings("{twice}; failed moon@A:1") == [:damaged, :suspect]
+  expect complaint(log_of("{twice}; passed moon@A"))
+    == "moon@A could be several copies: add a number, as in moon@A:2"
+}
+
+test "a failed medium damages every title on it" {
+  events = "ingested moon to A; ingested storm to A; copied storm@A to B; failed A"
+  expect standings(events) == [:damaged]
+  expect standings(events, "storm") == [:damaged, :suspect]
+}
+
+test "a damaged copy recovers only by a check that names it" {
+  expect standings("ingested moon to A; failed A; passed A") == [:damaged]
+  expect standings("ingested moon to A; failed A; passed moon@A") == [:trusted]
+}
+
+test "a mistake is reported with its line" {
+  (event, reason) = each(
+    ("title moon news", "there is already a title called moon"),
+    ("title mars epic", "there is no class called epic"),
+    ("title a@b news", "expected a name with no @, colon, space or control character"),
+    ("medium A tape at leeds", "there is already a medium called A"),
+    ("medium Z film at leeds", "there is no kind called film"),
+    ("medium Z tape at paris", "there is no site called paris"),
+    ("medium Z tape", "expected medium NAME KIND at SITE"),
+    ("ingested mars to A", "there is no title called mars"),
+    ("ingested moon to Z", "there is no medium called Z"),
+    ("copied moon to B", "expected a copy, as TITLE@MEDIUM"),
+    ("copied moon@B to A", "there is no copy moon@B"),
+    ("passed moon@A:0", "there is no copy moon@A:0"),
+    ("passed moon@A:2", "there is no copy moon@A:2"),
+    ("passed moon@A:x", "expected a copy's number after the colon"),
+    ("failed B", "B holds no copies"),
+  )
+  expect replayed(log_of("ingested moon to A; {event}")) fails BadLine { number: 11, .. }
+  expect complaint(log_of("ingested moon to A; {event}")) == reason
+}
+
+test "dates have to be real, in order and not in the future" {
+  expect complaint("{opening}2025-02-30 title mars news") == "expected a date, such as 2027-01-31"
+  expect complaint("{opening}2024-12-31 title mars news")
+    == "2024-12-31 is before 2025-01-01, which the log has already reached"
+  expect complaint("{opening}2025-06-01 title mars news") == "accepted"
+  expect complaint("{opening}2025-06-02 title mars news")
+    == "2025-06-02 is in the future, as of 2025-06-01"
+}
+
+test "the ends of the calendar" {
+  policy = Policy.parse(fixtures.policy_json)
+  last = Date { year: 9999, month: 12, day: 31 }
+  expect replay(policy, "{opening}9999-12-31 ingested moon to A", last) fails BadLine {
+    number: 10,
+    reason: "the next check would be due after the year 9999",
+  }
+}
+
+test "an empty log can be replayed on any day" (day: Date) {
+  expect replay(Policy.parse(fixtures.policy_json), "", day).today == day
+}
+
+test "a damaged log is read or rejected, without a panic" (position: u16, new_byte: u8?) {
+  var log = log_of("ingested moon to A; copied moon@A to A; failed moon@A:1; passed A").into_bytes()
+  at = Int(position) % log.size
+  if new_byte is some(byte) { log[at] = byte } else { log.truncate(at) }
+  _ = complaint(log.utf8_lossy())
+}
