@@ -10,6 +10,7 @@ pub data Title { class: Text, rule: Rule, lineage: Lineage }
 pub data Medium {
   site: Text,
   check_every: Days,
+  is_lost: Bool = false,
   titles: Set<Text> = Set(),  // every title that was ever written to it
 }
 
@@ -46,6 +47,9 @@ pub fn Archive.record(edit self, date: Date, event: Event) {
     :copied(source, to) => @duplicate(date, :one(source), to)
     :passed(target) => @record_pass(date, target)
     :failed(target) => @record_failure(target)
+    :moved(medium, site) => @move(medium, site)
+    :migrated(from, to) => @migrate(date, from, to)
+    :lost(medium) => @lose(medium)
   }
 
   @today = date
@@ -53,6 +57,10 @@ pub fn Archive.record(edit self, date: Date, event: Event) {
 
 fn Archive.check_order(self, date: Date) {
   if date < @today { fail Problem.out_of_order(date, @today) }
+}
+
+fn Archive.check_site(self, site: Str) {
+  if not @policy.sites.has(site) { fail Problem.unknown(:site, site) }
 }
 
 fn Archive.add_title(edit self, name: Str, class: Str) {
@@ -64,7 +72,7 @@ fn Archive.add_title(edit self, name: Str, class: Str) {
 fn Archive.add_medium(edit self, name: Str, kind: Str, site: Str) {
   if @media.has(name) { fail Problem.duplicate(:medium, name) }
   check_every = @policy.check_every_days.get(kind) else fail Problem.unknown(:kind, kind)
-  if not @policy.sites.has(site) { fail Problem.unknown(:site, site) }
+  @check_site(site)
   @media[name] = Medium { site, check_every }
 }
 
@@ -100,12 +108,30 @@ fn Archive.record_failure(edit self, target: Target) {
   for id in failed { @titles[id.title].lineage.record_failure(id.at) }
 }
 
+fn Archive.move(edit self, medium: Str, site: Str) {
+  _ = @medium(medium)
+  @check_site(site)
+  @media[medium].site = site
+}
+
+fn Archive.migrate(edit self, date: Date, from: Str, to: Str) {
+  if from == to { fail Problem.migrated_to_itself(from) }
+  @duplicate(date, :all_on(from), to)
+}
+
+fn Archive.lose(edit self, medium: Str) {
+  for id in @held_on(medium) { @titles[id.title].lineage.set_fate(id.at, :lost) }
+  @media[medium].is_lost = true
+}
+
 pub fn Archive.title(self, name: Str) -> read Title {
   @titles.get(name) else fail Problem.unknown(:title, name)
 }
 
 fn Archive.medium(self, name: Str) -> read Medium {
-  @media.get(name) else fail Problem.unknown(:medium, name)
+  medium = @media.get(name) else fail Problem.unknown(:medium, name)
+  if medium.is_lost { fail Problem.medium_is_lost(name) }
+  medium
 }
 
 fn Medium.next_check(self, date: Date) -> Date {

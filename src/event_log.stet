@@ -51,6 +51,9 @@ fn parse_event(words: [Str]) -> Event {
     ["copied", source, "to", medium] => :copied(parse_copy(source), medium)
     ["passed", target] => :passed(parse_target(target))
     ["failed", target] => :failed(parse_target(target))
+    ["moved", medium, "to", site] => :moved(medium, site)
+    ["migrated", from, "to", to] => :migrated(from, to)
+    ["lost", medium] => :lost(medium)
     else => fail BadSyntax { expected: expected_form(words) }
   }
 }
@@ -62,6 +65,9 @@ table Verb | operands: Str {
   copied   | "TITLE@MEDIUM to MEDIUM"
   passed   | "[TITLE@]MEDIUM"
   failed   | "[TITLE@]MEDIUM"
+  moved    | "MEDIUM to SITE"
+  migrated | "MEDIUM to MEDIUM"
+  lost     | "MEDIUM"
 }
 
 fn expected_form(words: [Str]) -> Text {

@@ -36,6 +36,31 @@ test "a damaged copy recovers only by a check that names it" {
   expect standings("ingested moon to A; failed A; passed moon@A") == [:trusted]
 }
 
+test "a move changes a medium's site" {
+  expect fixtures.archive_after("moved A to vault").media["A"].site == "vault"
+}
+
+test "a migration copies every title, and carries over lapses and doubt" {
+  events = "ingested moon to D; ingested storm to D; failed storm@D; migrated D to A"
+  expect standings(events) == [:lapsed, :lapsed]
+  expect standings(events, "storm") == [:damaged, :suspect]
+  expect standings("{events}; passed A") == [:lapsed, :trusted]
+  expect standings("ingested moon to A; migrated A to B; failed A") == [:damaged, :suspect]
+}
+
+test "a lost medium casts no doubt, unless a failure is reported for it later" {
+  events = "ingested moon to A; copied moon@A to B; lost A"
+  expect standings(events) == [:lost, :trusted]
+  expect standings("{events}; failed moon@A") == [:lost, :suspect]
+}
+
+test "a lost medium can't be used" {
+  events = "ingested moon to A; copied moon@A to B; lost A"
+  event = each("passed moon@A", "moved A to vault", "copied moon@B to A", "lost A")
+  expect complaint(log_of("{events}; {event}")) == "A has been lost"
+  expect complaint(log_of("{events}; copied moon@A to C")) == "moon@A has been lost or discarded"
+}
+
 test "a mistake is reported with its line" {
   (event, reason) = each(
     ("title moon news", "there is already a title called moon"),
@@ -53,6 +78,10 @@ test "a mistake is reported with its line" {
     ("passed moon@A:2", "there is no copy moon@A:2"),
     ("passed moon@A:x", "expected a copy's number after the colon"),
     ("failed B", "B holds no copies"),
+    ("moved A to paris", "there is no site called paris"),
+    ("migrated A to A", "A can't be migrated to itself"),
+    ("migrated B to A", "B holds no copies"),
+    ("lost Z", "there is no medium called Z"),
   )
   expect replayed(log_of("ingested moon to A; {event}")) fails BadLine { number: 11, .. }
   expect complaint(log_of("ingested moon to A; {event}")) == reason

@@ -8,6 +8,9 @@ pub type Event =
   | copied(source: CopyName, to: Text)
   | passed(Target)
   | failed(Target)
+  | moved(medium: Text, site: Text)
+  | migrated(from: Text, to: Text)  // everything on a medium was copied, and the old copies remain
+  | lost(medium: Text)  // missing or destroyed, which says nothing against the copies made from it
 
 // `number` tells apart the copies of a title that one medium has held, counting from 1. It may be
 // left out if there has only ever been one.
@@ -47,6 +50,8 @@ pub type Problem =
   | ambiguous_copy(CopyName)
   | copy_is_gone(CopyName)
   | medium_is_empty(Text)
+  | medium_is_lost(Text)
+  | migrated_to_itself(Text)
   | out_of_order(date: Date, latest: Date)
   | due_beyond_calendar
 
@@ -59,6 +64,8 @@ pub Problem is Shown {
       :ambiguous_copy(name) => "{name} could be several copies: add a number, as in {name}:2"
       :copy_is_gone(name) => "{name} has been lost or discarded"
       :medium_is_empty(medium) => "{medium} holds no copies"
+      :medium_is_lost(medium) => "{medium} has been lost"
+      :migrated_to_itself(medium) => "{medium} can't be migrated to itself"
       :out_of_order(date, latest) => "{date} is before {latest}, which the log has already reached"
       :due_beyond_calendar => "the next check would be due after the year 9999"
     }
