@@ -2,7 +2,7 @@
 import time { Date }
 import ./events { CopyName, Event, Problem, Target }
 import ./lineage { Lineage }
-import ./policy { Days, Policy, Rule }
+import ./policy { Coverage, Days, Policy, Rule, Shortfall }
 
 pub data Title { class: Text, rule: Rule, lineage: Lineage }
 
@@ -184,4 +184,33 @@ fn Archive.held_on(self, medium: Str) -> List<CopyId> {
 
 fn Archive.is_held(self, id: CopyId) -> Bool {
   @titles[id.title].lineage.copies[id.at].fate is :held
+}
+
+// Where this title's trusted copies are.
+pub fn Title.coverage(self, media: Map<Text, Medium>, today: Date) -> Coverage {
+  // A medium counts once if it holds a trusted copy, however many it holds, and otherwise not at
+  // all.
+  claim every name: Text {
+    result.media.has(name)
+      == any replica in @lineage.copies { replica.medium == name and replica.is_trusted(today) }
+  }
+
+  claim every site: Text {
+    result.sites.has(site) == any name in result.media { media.get(name)?.site == site }
+  }
+
+  var coverage = Coverage {}
+  for replica in @lineage.copies {
+    if replica.standing(today) is :trusted {
+      coverage.media.add(replica.medium)
+      coverage.sites.add(media[replica.medium].site)
+    }
+  }
+
+  coverage
+}
+
+// What this title lacks, or none if it meets the policy.
+pub fn Title.shortfall(self, media: Map<Text, Medium>, today: Date) -> Shortfall? {
+  @rule.shortfall(@coverage(media, today))
 }

@@ -38,6 +38,9 @@ pub fn Replica.standing(self, today: Date) -> Standing {
   }
 }
 
+// Whether this copy isn't trusted, but may well pass a check.
+pub fn Replica.is_unproven(self, today: Date) -> Bool { @standing(today) is :lapsed | :suspect }
+
 // The copies are in the order that they were made. Those that are gone stay in the list, because
 // doubt still passes through them to the copies that were made from them.
 pub type Lineage { pub readonly copies: List<Replica> }
