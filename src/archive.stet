@@ -19,7 +19,14 @@ pub type Archive {
   pub readonly today: Date = Date { year: 0, month: 1, day: 1 },
   pub readonly media: Map<Text, Medium> = Map(),
   pub readonly titles: Map<Text, Title> = Map(),
+  pub readonly breaches: List<Breach> = [],
 }
+
+// A recorded discard that left this title short, and so should have been refused.
+pub data Breach { date: Date, title: Text }
+
+// Why a discard is refused: what each title would then lack.
+pub data Refused { shortfalls: Map<Text, Shortfall> }
 
 // A copy's title, and its index in that title's lineage.
 data CopyId { title: Text, at: Size }
@@ -50,8 +57,33 @@ pub fn Archive.record(edit self, date: Date, event: Event) {
     :moved(medium, site) => @move(medium, site)
     :migrated(from, to) => @migrate(date, from, to)
     :lost(medium) => @lose(medium)
+    :discarded(targets) => @record_discard(date, targets)
   }
 
+  @today = date
+}
+
+// Discards all of these copies, or none of them. They are judged together, since two copies that
+// can each be spared may not both be. It fails with `Refused` if any of their titles would fall
+// short.
+pub fn Archive.discard(edit self, date: Date, targets: [Target]) {
+  claim if fails { identical(self, old self) }
+
+  // No title disappears, and any that has changed still meets its rule on that day.
+  claim if succeeds {
+    @today == date and date >= old @today and identical(@media, old @media)
+  }
+
+  claim every name, was in old @titles {
+    @titles.get(name) is some(title)
+      and (identical(title, was) or was.rule.is_met_by(title.coverage(@media, date)))
+  }
+
+  @check_order(date)
+  remaining = @titles_without(targets)
+  shortfalls = @shortfalls(remaining, date)
+  if not shortfalls.is_empty() { fail Refused { shortfalls } }
+  for name, title in remaining { @titles[name] = title }
   @today = date
 }
 
@@ -122,6 +154,48 @@ fn Archive.migrate(edit self, date: Date, from: Str, to: Str) {
 fn Archive.lose(edit self, medium: Str) {
   for id in @held_on(medium) { @titles[id.title].lineage.set_fate(id.at, :lost) }
   @media[medium].is_lost = true
+}
+
+// The copies are gone whether or not that was allowed, and counting them would hide the loss.
+fn Archive.record_discard(edit self, date: Date, targets: [Target]) {
+  remaining = @titles_without(targets)
+  shortfalls = @shortfalls(remaining, date)
+  for title, _ in shortfalls { @breaches.push(Breach { date, title }) }
+  for name, title in remaining { @titles[name] = title }
+}
+
+// The titles that a discard would touch, as it would leave them.
+fn Archive.titles_without(self, targets: [Target]) -> Map<Text, Title> {
+  claim if succeeds {
+    every name, title in result {
+      @titles.get(name) is some(was) and identical(title.rule, was.rule)
+    }
+  }
+
+  var remaining = Map<Text, Title>()
+  for target in targets {
+    for id in @find_held(target) {
+      edit title = remaining.get_or_insert_by(id.title, () => @titles[id.title])
+      title.lineage.set_fate(id.at, :discarded)
+    }
+  }
+
+  remaining
+}
+
+fn Archive.shortfalls(self, titles: Map<Text, Title>, date: Date) -> Map<Text, Shortfall> {
+  claim every name: Text {
+    result.has(name)
+      == (titles.get(name) is some(title)
+        and not title.rule.is_met_by(title.coverage(@media, date)))
+  }
+
+  var shortfalls = Map<Text, Shortfall>()
+  for name, title in titles {
+    if title.shortfall(@media, date) is some(shortfall) { shortfalls[name] = shortfall }
+  }
+
+  shortfalls
 }
 
 pub fn Archive.title(self, name: Str) -> read Title {

@@ -54,20 +54,22 @@ fn parse_event(words: [Str]) -> Event {
     ["moved", medium, "to", site] => :moved(medium, site)
     ["migrated", from, "to", to] => :migrated(from, to)
     ["lost", medium] => :lost(medium)
+    ["discarded", _, ..] => :discarded(words[1..].map(parse_target))
     else => fail BadSyntax { expected: expected_form(words) }
   }
 }
 
-table Verb | operands: Str {
-  title    | "NAME CLASS"
-  medium   | "NAME KIND at SITE"
-  ingested | "TITLE to MEDIUM"
-  copied   | "TITLE@MEDIUM to MEDIUM"
-  passed   | "[TITLE@]MEDIUM"
-  failed   | "[TITLE@]MEDIUM"
-  moved    | "MEDIUM to SITE"
-  migrated | "MEDIUM to MEDIUM"
-  lost     | "MEDIUM"
+table Verb  | operands: Str {
+  title     | "NAME CLASS"
+  medium    | "NAME KIND at SITE"
+  ingested  | "TITLE to MEDIUM"
+  copied    | "TITLE@MEDIUM to MEDIUM"
+  passed    | "[TITLE@]MEDIUM"
+  failed    | "[TITLE@]MEDIUM"
+  moved     | "MEDIUM to SITE"
+  migrated  | "MEDIUM to MEDIUM"
+  lost      | "MEDIUM"
+  discarded | "[TITLE@]MEDIUM..."
 }
 
 fn expected_form(words: [Str]) -> Text {

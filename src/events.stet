@@ -11,6 +11,7 @@ pub type Event =
   | moved(medium: Text, site: Text)
   | migrated(from: Text, to: Text)  // everything on a medium was copied, and the old copies remain
   | lost(medium: Text)  // missing or destroyed, which says nothing against the copies made from it
+  | discarded(List<Target>)  // this has already happened. To ask first, use `Archive.discard`
 
 // `number` tells apart the copies of a title that one medium has held, counting from 1. It may be
 // left out if there has only ever been one.
