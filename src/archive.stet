@@ -222,6 +222,14 @@ fn Title.copies_on(self, medium: Str) -> List<Size> {
   found
 }
 
+// The name by which events refer to the copy at this index in a title's lineage.
+pub fn Archive.copy_name(self, title: Str, at: Size) -> CopyName {
+  medium = @titles[title].lineage.copies[at].medium
+  neighbors = @titles[title].copies_on(medium)
+  number: Int? = if neighbors.size > 1 { neighbors.count(other => other <= at) } else { none }
+  CopyName { title, medium, number }
+}
+
 fn Archive.find(self, name: CopyName) -> CopyId {
   found = @title(name.title).copies_on(name.medium)
   if name.number is none and found.size > 1 { fail Problem.ambiguous_copy(name) }
