@@ -34,6 +34,19 @@ pub fn replay(take policy: Policy, log: Str, today: Date) -> Archive {
   archive
 }
 
+// Returns the log with a line added that discards these copies. It fails with `archive.Refused` if
+// that would leave a title short.
+pub fn with_discard(policy: Policy, log: Str, today: Date, targets: [Target]) -> Text {
+  require not targets.is_empty()
+
+  claim if succeeds { Archive.discard(date: today, targets: targets) returned _ }
+
+  var archive = replay(policy, log, today)
+  archive.discard(today, targets)
+  line_break = if log.ends_with("\n") { "" } else { "\n" }
+  "{log}{line_break}{today} discarded {targets.map(target => target.text()).join(" ")}\n"
+}
+
 // Returns none for a line that is blank or only a comment.
 fn parse_line(line: Str) -> (Date, Event)? {
   var words = line.words().list()

@@ -4,7 +4,7 @@ import io
 import system
 import time { Date }
 import zone
-import ./archive { Archive }
+import ./archive { Archive, Refused }
 import ./event_log
 import ./health
 import ./policy { Policy }
@@ -18,12 +18,19 @@ data Options {
 }
 
 type Command =
-  | status(When)             // rank the endangered titles
-  | plan(When)               // list the checks and copies that they need
-  | show(title: Text, When)  // list one title's copies
+  | status(When)                        // rank the endangered titles
+  | plan(When)                          // list the checks and copies that they need
+  | show(title: Text, When)             // list one title's copies
+  | discard(targets: Targets, Discard)  // log a discard of copies or media, if they can be spared
 
 data When {
   on: Date?,  // report as of this day, and not today
+}
+
+type Targets = List<Text> where it.size > 0
+
+data Discard {
+  dry_run: Bool,  // only say whether it would be allowed
 }
 
 Options is cli.Cli {
@@ -31,6 +38,7 @@ Options is cli.Cli {
 }
 
 When is cli.Cli { on as "--on DATE" }
+Discard is cli.Cli { dry_run as "-n --dry-run" }
 
 // What a command has to say, and whether that is good news.
 data Outcome { text: Text, is_ok: Bool }
@@ -57,6 +65,29 @@ fn read_archive(options: Options, when: When) -> Archive {
   )
 }
 
+// The decision and its line are made in one turn at the log, so that two runs can't each rely on
+// the copy that the other is discarding.
+fn discard(options: Options, names: Targets, is_dry_run: Bool) -> Outcome {
+  claim if is_dry_run { io.update never called }
+
+  targets = names.map(name => event_log.parse_target(name))
+  policy = read_policy(options.policy)
+  path = options.log.path()
+  date = today()
+  if is_dry_run {
+    _ = event_log.with_discard(policy, io.read_text(path), date, targets)
+    return Outcome { text: "Allowed, but not logged\n", is_ok: true }
+  }
+
+  io.update(path, contents => {
+    bytes = contents else fail io.error(path, :missing)
+    log = bytes.utf8() else fail io.error(path, :not_utf8)
+    event_log.with_discard(policy, log, date, targets).into_bytes()
+  })
+
+  Outcome { text: "Allowed, and logged\n", is_ok: true }
+}
+
 fn run(options: Options) -> Outcome {
   match options.command {
     :status(when) => {
@@ -73,6 +104,9 @@ fn run(options: Options) -> Outcome {
       archive = read_archive(options, when)
       shortfall = archive.title(title).shortfall(archive.media, archive.today)
       Outcome { text: report.title(archive, title), is_ok: shortfall is none }
+    }
+    :discard(targets, how) => discard(options, targets, how.dry_run) catch Refused(refused) {
+      Outcome { text: report.refusal(refused), is_ok: false }
     }
   }
 }

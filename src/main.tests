@@ -1,5 +1,5 @@
 // These tests run the real main on a simulated machine.
-import server/scenarios { CommandResult, run_command, write_file }
+import server/scenarios { CommandResult, read_file, run_command, write_file }
 
 const example_policy: [u8] = embed "../example/policy.json"
 const example_log: [u8] = embed "../example/log.txt"
@@ -109,4 +109,53 @@ test "bad input exits with 2" with scenarios {
     expect run_command("-p log.txt -l log.txt status")
       == error("policy: must be JSON, but has a syntax error at byte 0")
   })
+}
+
+test "a refused discard says why, and leaves the log alone" with scenarios {
+  stdout = """
+    Refused: 3 titles would fall short
+      coronation would lack 3 copies, 2 sites, required site vault
+      cup-final would lack 2 copies, 1 site, required site vault
+      moon-landing would lack 2 copies, 1 site, required site vault
+
+    """
+  with_tool(() => {
+    expect tool("discard T1") == CommandResult { exit_code: 1, stdout }
+    expect tool("discard T1 --dry-run") == CommandResult { exit_code: 1, stdout }
+    expect read_file("log.txt") == example_log.utf8_lossy()
+  })
+}
+
+test "an allowed discard is logged on a line of its own, unless it's a dry run" with scenarios {
+  log = example_log.utf8_lossy()
+  written = each(log[..], log.trim_end())
+  with_tool(() => {
+    write_file("log.txt", written)
+    expect tool("discard -n great-storm@T1")
+      == CommandResult { stdout: "Allowed, but not logged\n" }
+    expect tool("discard great-storm@T1") == CommandResult { stdout: "Allowed, and logged\n" }
+    expect read_file("log.txt") == "{log}2027-01-08 discarded great-storm@T1\n"
+    expect tool("discard great-storm@T1") == error("great-storm@T1 has been lost or discarded")
+  })
+}
+
+test "a discard doesn't create a missing log" with scenarios {
+  with_tool(() => {
+    expect run_command("-p policy.json -l x discard T1") == error(`"x": no such file or folder`)
+    expect read_file("x") is none
+  })
+}
+
+test "two discards at once can't both take the one spare copy" with scenarios {
+  with_tool(() => {
+    write_file("log.txt", concat([example_log, "2027-01-01 passed great-storm@T1\n"]))
+    expect tool("discard -n great-storm@T1").exit_code == 0
+    expect tool("discard -n great-storm@N1").exit_code == 0
+    expect tool("discard -n great-storm@T1 great-storm@N1").exit_code == 1
+    scenarios.check_concurrent("{files} discard great-storm@T1", "{files} discard great-storm@N1")
+  })
+}
+
+test "whatever fails, the log is the old one or the new one" with scenarios {
+  with_tool(() => scenarios.check_all_or_nothing("{files} discard great-storm@T1"))
 }

@@ -1,6 +1,6 @@
 // The command's output, as text for people.
 import unicode
-import ./archive { Archive }
+import ./archive { Archive, Refused }
 import ./health
 import ./lineage { Replica }
 import ./plan
@@ -85,6 +85,12 @@ fn copy_row(archive: Archive, title: Str, at: Size, replica: Replica) -> List<Te
 
   source = replica.source.map(from => archive.copy_name(title, from).text()) else "-"
   [archive.copy_name(title, at).text(), standing.name, site, due, source]
+}
+
+pub fn refusal(refused: Refused) -> Text {
+  var text = "Refused: {titles(refused.shortfalls.size)} would fall short\n"
+  for name, shortfall in refused.shortfalls { text += "  {name} would lack {lacks(shortfall)}\n" }
+  text
 }
 
 fn lacks(shortfall: Shortfall) -> Text {

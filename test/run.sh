@@ -28,3 +28,11 @@ expect_exit() {
 expect_exit 0 status
 expect_exit 1 status --on 9999-12-31
 expect_exit 2 show mars
+
+# The log may be in another folder, behind a link.
+mkdir records
+mv log.txt records/
+ln -s records/log.txt log.txt
+expect_exit 0 discard A
+expect_exit 1 discard B
+[ "$(tail -n 1 records/log.txt)" = "$today discarded A" ]
