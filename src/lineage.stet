@@ -102,6 +102,8 @@ pub fn Lineage.record_pass(edit self, checked: Size, due: Date) {
 
   claim @copies.size == old @copies.size
   claim @copies[checked].condition is :sound and @copies[checked].trusted_through == due
+  claim @copies[checked].copies_at_last_pass == @copies.size
+  claim @copies[checked].fate == (old @copies)[checked].fate
 
   // One copy's check never clears another.
   claim every at, replica in old @copies { at == checked or @copies[at] == replica }
@@ -147,6 +149,11 @@ pub fn Lineage.record_failure(edit self, checked: Size) {
 
 pub fn Lineage.set_fate(edit self, at: Size, fate: Fate) {
   require at < @copies.size
+
+  claim @copies.size == old @copies.size
+  claim every other, replica in old @copies {
+    @copies[other] == if other == at { Replica { ..replica, fate } } else { replica }
+  }
 
   @copies[at].fate = fate
 }
