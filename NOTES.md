@@ -25,3 +25,21 @@
 6. If the listed checks pass and the listed copies are made, the title meets the policy.
 
 ## Other rules
+- A copy is trusted through the day that its check is due. Events of one day go by their order in
+  the log.
+- A bad line rejects the whole log. That includes one that is out of order, is dated after the day of
+  the report, or checks, migrates or discards a medium that holds nothing.
+- Today is the machine's local date. The `discard` command always goes by it.
+- Copies that are discarded in one call are judged together, and all of them go or none does.
+- `passed MEDIUM` leaves a damaged copy damaged. `failed MEDIUM` damages the copies that it holds,
+  and doesn't stop it from being written to again.
+- Doubt stops at a copy that has passed its own check, and never reaches a source or a sibling.
+- Losing a medium is final, and casts no doubt. A failure may still be logged for a lost or discarded
+  copy, and does cast doubt.
+- Ties in the ranking go to the title with fewer unproven copies, then to the one that lacks more,
+  and then by name.
+- A plan prefers checks to new copies and lapsed copies to suspect ones, and supposes that its checks
+  pass. It lists only what the policy needs, so a surplus copy that has lapsed appears only in `show`.
+  Where it needs a further site, it takes the first in the policy that isn't covered.
+- A past breach is judged by today's policy, and doesn't affect the exit code.
+- Names are case-sensitive. Those of titles and media have no space, `@`, colon or control character.
