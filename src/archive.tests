@@ -100,3 +100,14 @@ test "a logged discard that broke the policy still loses the copy" {
   expect archive.standings("storm") == [:discarded, :discarded, :trusted]
   expect archive.breaches == [Breach { date: day_one, title: "storm" }]
 }
+
+test "a logged discard is judged on its own date, not the last event's or the report's" {
+  (date, is_breach) = each(("2026-01-01", false), ("2026-01-02", true))
+  archive = event_log.replay(
+    Policy.parse(fixtures.policy_json),
+    "{fixtures.log_of(three_storms)}{date} discarded A",
+    Date { year: 2030, month: 1, day: 1 },
+  )
+  expected: List<Text> = if is_breach { ["2026-01-02 storm"] } else { [] }
+  expect archive.breaches.map(breach => "{breach.date} {breach.title}") == expected
+}

@@ -1,7 +1,9 @@
 // Compares the archive with a slow model, on generated histories. The model keeps no standings. It
 // keeps only what happened, and works each answer out from that, in the words of the spec.
-import ./archive { Archive, Refused }
-import ./events { CopyName, Event }
+import time { Date }
+import ./archive { Archive, Breach, Refused }
+import ./event_log { BadLine }
+import ./events { CopyName, Event, Target }
 import ./fixtures
 import ./health
 import ./lineage { Standing }
@@ -30,6 +32,9 @@ table Wait | days: Int {
   year     | 365
 }
 
+// Whether the archivist asks before a discard, or only logs it afterward.
+type Manner = asked | logged
+
 // A u8 picks one of the copies made so far.
 pub type Step =
   | ingest(Film, Tape)
@@ -39,8 +44,8 @@ pub type Step =
   | move(Tape, Site)
   | migrate(Tape, Tape)
   | lose(Tape)
-  | discard(u8, u8)
-  | discard_tape(Tape)
+  | discard(u8, u8, Manner)
+  | discard_tape(Tape, Manner)
   | wait(Wait)
 
 // The model searches the whole history for each answer, which is too slow for a long one.
@@ -57,6 +62,11 @@ data History {
   moves: List<(Tape, Site)> = [],
   lost: List<Tape> = [],
   discarded: List<Int> = [],
+  breaches: List<Breach> = [],
+}
+
+fn History.date(self) -> Date {
+  fixtures.today.plus_days(@day) else panic("histories are short")
 }
 
 fn History.ids(self) -> List<Int> { List.filled_by(@made.size, id => id) }
@@ -121,6 +131,13 @@ fn History.is_safe(self, film: Film, without: [Int]) -> Bool {
     and (sites.has(:vault) or not film.needs_vault)
 }
 
+// The films that would be short after losing some of these copies.
+fn History.left_short(self, ids: [Int]) -> List<Text> {
+  Film.all
+    .filter(film => ids.any(id => @made[id].film == film) and not @is_safe(film, ids))
+    .map(film => "{film.name}")
+}
+
 fn History.name(self, id: Int) -> CopyName {
   made = @made[id]
   number = @made[..id + 1].count(other => other.film == made.film and other.tape == made.tape)
@@ -135,25 +152,60 @@ fn History.add_check(edit self, id: Int, passed: Bool) {
   @checks.push(Check { id, passed, tick: @tick, day: @day })
 }
 
-// The real archive, and the model beside it.
-data Trial { archive: Archive, history: History = History {} }
+// The real archive, the log of all that it has accepted, and the model beside them. The archive
+// stays at the date of its last event, so that an event which went by that date would be noticed.
+data Trial { archive: Archive, log: Text = fixtures.opening, history: History = History {} }
 
-// Expects the archive to accept the event exactly if it's possible, and returns whether it did.
-fn Trial.offer(edit self, event: Event, is_possible: Bool) -> Bool {
-  var is_accepted = true
-  @archive.record(@archive.today, event) catch _ { is_accepted = false }
-  expect is_accepted == is_possible
-  is_accepted
+fn spell(event: Event) -> Text {
+  match event {
+    :title(name, class) => "title {name} {class}"
+    :medium(name, kind, site) => "medium {name} {kind} at {site}"
+    :ingested(title, medium) => "ingested {title} to {medium}"
+    :copied(source, to) => "copied {source} to {to}"
+    :passed(target) => "passed {target}"
+    :failed(target) => "failed {target}"
+    :moved(medium, site) => "moved {medium} to {site}"
+    :migrated(from, to) => "migrated {from} to {to}"
+    :lost(medium) => "lost {medium}"
+    :discarded(targets) => "discarded " + targets.map(target => target.text()).join(" ")
+  }
 }
 
-fn Trial.discard(edit self, targets: [events.Target], ids: [Int]) {
-  if ids.is_empty() or ids.any(id => not @history.is_held(id)) {
-    expect @archive.discard(@archive.today, targets) fails events.Problem(_)
-  } else if ids.all(id => @history.is_safe(@history.made[id].film, ids)) {
-    @archive.discard(@archive.today, targets)
+// Expects the event to be accepted exactly if it's possible, and returns whether it was.
+fn Trial.offer(edit self, event: Event, is_possible: Bool) -> Bool {
+  date = @history.date()
+  log = "{@log}{date} {spell(event)}\n"
+  if is_possible {
+    @archive.record(date, event)
+    @log = log
+  } else {
+    expect @archive.record(date, event) fails events.Problem(_)
+    expect event_log.replay(@archive.policy, log, date) fails BadLine { .. }
+  }
+
+  is_possible
+}
+
+fn Trial.discard(edit self, targets: [Target], ids: [Int], manner: Manner) {
+  date = @history.date()
+  is_possible = not ids.is_empty() and ids.all(id => @history.is_held(id))
+  short = @history.left_short(ids)
+  if manner is :logged {
+    if not @offer(:discarded(targets), is_possible) { return }
+    @history.breaches.extend(short.map(title => Breach { date, title }))
+    @history.discarded.extend(ids)
+  } else if not is_possible {
+    expect @archive.discard(date, targets) fails events.Problem(_)
+    expect event_log.with_discard(@archive.policy, @log, date, targets) fails events.Problem(_)
+  } else if short.is_empty() {
+    @archive.discard(date, targets)
+    @log = event_log.with_discard(@archive.policy, @log, date, targets)
     @history.discarded.extend(ids)
   } else {
-    expect @archive.discard(@archive.today, targets) fails Refused { .. }
+    var blamed = List<Text>()
+    @archive.discard(date, targets) catch Refused(refused) { blamed = refused.shortfalls.keys() }
+    expect blamed.sorted() == short.sorted()
+    expect event_log.with_discard(@archive.policy, @log, date, targets) fails Refused { .. }
   }
 }
 
@@ -195,21 +247,18 @@ fn Trial.take_step(edit self, step: Step) {
     :lose(tape) => if @offer(:lost(tape.label), not past.lost.has(tape)) {
       @history.lost.push(tape)
     }
-    :discard(first, second) => {
+    :discard(first, second, manner) => {
       ids = [past.pick(first), past.pick(second)]
-      @discard(ids.map(id => events.Target.one(past.name(id))), ids)
+      @discard(ids.map(id => Target.one(past.name(id))), ids, manner)
     }
-    :discard_tape(tape) => @discard([:all_on(tape.label)], past.held_on(tape))
-    :wait(wait) => {
-      @history.day += wait.days
-      @archive.advance_to(fixtures.today.plus_days(@history.day) else panic("histories are short"))
-    }
+    :discard_tape(tape, manner) => @discard([:all_on(tape.label)], past.held_on(tape), manner)
+    :wait(wait) => @history.day += wait.days
   }
 }
 
 fn History.pick(self, pick: u8) -> Int { Int(pick) % @made.size }
 
-fn check_event(take target: events.Target, passes: Bool) -> Event {
+fn check_event(take target: Target, passes: Bool) -> Event {
   if passes { :passed(target) } else { :failed(target) }
 }
 
@@ -225,26 +274,55 @@ const first_steps: List<Step> = [
   :ingest(:play, :d),
 ]
 
+// The archive as it stands on the model's date.
+fn Trial.current(self) -> Archive {
+  var archive = copy @archive
+  archive.advance_to(@history.date())
+  archive
+}
+
+fn History.expect_to_match(self, archive: Archive) {
+  endangered = health.endangered(archive)
+  for film in Film.all {
+    copies = archive.title(film.name).lineage.copies
+    ids = @ids().filter(id => @made[id].film == film)
+    expect copies.map(replica => replica.standing(archive.today)) == ids.map(id => @standing(id))
+    expect copies.map(replica => replica.trusted_through.day_number() - fixtures.today.day_number())
+      == ids.map(id => @last_trusted_day(id, @tick))
+    expect endangered.count(entry => entry.title == film.name)
+      == if @is_safe(film, []) { 0 } else { 1 }
+    expect archive.breaches.filter(breach => breach.title == film.name)
+      == @breaches.filter(breach => breach.title == film.name)
+  }
+}
+
 // Takes the steps, compares the archive with the model after each one, and returns the archive.
 pub fn archive_after(steps: [Step]) -> Archive {
   var trial = Trial { archive: fixtures.replayed(fixtures.opening) }
   for step in first_steps + steps {
     trial.take_step(step)
-    history = trial.history
-    endangered = health.endangered(trial.archive)
-    for film in Film.all {
-      copies = trial.archive.title(film.name).lineage.copies
-      expect copies.map(replica => replica.standing(trial.archive.today))
-        == history.ids().filter(id => history.made[id].film == film).map(id => history.standing(id))
-      expect endangered.any(entry => entry.title == film.name) == not history.is_safe(film, [])
-    }
+    trial.history.expect_to_match(trial.current())
   }
 
-  trial.archive
+  archive = trial.current()
+  expect event_log.replay(archive.policy, trial.log, archive.today) == archive
+  archive
 }
 
-test "standings, endangered titles and discards match the model" (steps: Steps) {
+test "standings, endangered titles, discards and breaches match the model" (steps: Steps) {
   _ = archive_after(steps)
+}
+
+test "a step goes by its own date, on either side of each due date" {
+  waits: List<Step> =
+    each([:wait(:month)], [:wait(:month), :wait(:day)], [:wait(:year)], [:wait(:year), :wait(:day)])
+  var steps = List<Step>()
+  for tape in Tape.all {
+    steps.extend([:discard_tape(tape, :asked), :discard_tape(tape, :logged), :ingest(:play, tape)])
+    steps.extend([:check_tape(tape, true), :duplicate(0, tape), :migrate(:a, tape)])
+  }
+
+  for step in steps { _ = archive_after(waits + [step, :wait(:year)]) }
 }
 
 test "every order of four checks or copyings along a chain matches the model" {
