@@ -24,10 +24,14 @@ pub fn endangered(archive: Archive) -> List<Endangered> {
       and not title.rule.is_met_by(title.coverage(archive.media, archive.today))
   }
 
+  claim result.all_distinct(entry => entry.title)
   claim every at in 1..result.size { result[at - 1].trusted <= result[at].trusted }
 
   var ranking = List<Endangered>()
   for name, title in archive.titles {
+    invariant every entry in ranking { not _rest.has(entry.title) }
+    invariant ranking.all_distinct(entry => entry.title)
+
     if assess(archive, name, title) is some(entry) { ranking.push(entry) }
   }
 
@@ -36,6 +40,8 @@ pub fn endangered(archive: Archive) -> List<Endangered> {
 }
 
 fn assess(archive: Archive, name: Str, title: Title) -> Endangered? {
+  claim if result is some(entry) { entry.title == name }
+
   coverage = title.coverage(archive.media, archive.today)
   shortfall = try title.rule.shortfall(coverage)
   var unproven = Set<Text>()

@@ -48,6 +48,16 @@ pub type Lineage { pub readonly copies: List<Replica> }
   claim every at, replica in @copies {
     if inherits_doubt(@copies, at) { replica.condition != :sound }
   }
+  claim every method { keeps_history(old @copies, @copies) }
+
+// No copy is forgotten or changes its medium or its source, and one that is gone stays gone.
+pub spec fn keeps_history(was: [Replica], now: [Replica]) -> Bool {
+  was.size <= now.size and every at, replica in was {
+    now[at].medium == replica.medium
+      and now[at].source == replica.source
+      and (replica.fate is :held or now[at].fate == replica.fate)
+  }
+}
 
 spec fn is_well_formed(copies: [Replica]) -> Bool {
   every at, replica in copies {
@@ -77,13 +87,22 @@ pub fn Lineage.ingest(edit self, medium: Str, due: Date) {
   @copies.push(Replica { medium, trusted_through: due })
 }
 
+// Whether this is how a copy of `source` starts out on a medium whose own check is `due` then.
+pub spec fn Replica.is_new_copy_of(self, source: Replica, medium: Str, due: Date) -> Bool {
+  @medium == medium
+    and @fate is :held
+    and @copies_at_last_pass is none
+    and @trusted_through == min(due, source.trusted_through)
+    and if source.condition is :sound { @condition is :sound } else { @condition is :suspect }
+}
+
 // Copying isn't a check, so the new copy is trusted no further than its source is.
 pub fn Lineage.duplicate(edit self, from: Size, medium: Str, due: Date) {
   require from < @copies.size
 
   spec new = old @copies.size
   claim @copies.size == new + 1 and @copies[..new] == old @copies
-  claim @copies[new].source == from and @copies[new].copies_at_last_pass is none
+  claim @copies[new].source == from and @copies[new].is_new_copy_of(@copies[from], medium, due)
   claim every day: Date {
     if @copies[new].is_trusted(day) {
       @copies[from].condition is :sound and day <= @copies[from].trusted_through and day <= due
@@ -149,6 +168,7 @@ pub fn Lineage.record_failure(edit self, checked: Size) {
 
 pub fn Lineage.set_fate(edit self, at: Size, fate: Fate) {
   require at < @copies.size
+  require @copies[at].fate is :held or @copies[at].fate == fate
 
   claim @copies.size == old @copies.size
   claim every other, replica in old @copies {
