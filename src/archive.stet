@@ -1,7 +1,9 @@
 // The state of a whole archive, which is built by recording events in the order that they happened.
+part archive_spec
+
 import time { Date }
 import ./events { CopyName, Event, Problem, Target }
-import ./lineage { Lineage }
+import ./lineage { Lineage, Replica }
 import ./policy { Coverage, Days, Policy, Rule, Shortfall }
 
 pub data Title { class: Text, rule: Rule, lineage: Lineage }
@@ -21,6 +23,18 @@ pub type Archive {
   pub readonly titles: Map<Text, Title> = Map(),
   pub readonly breaches: List<Breach> = [],
 }
+  // A title is judged by the rule that the policy gives its class.
+  claim every _, title in @titles {
+    identical(@policy.classes.get(title.class), some(title.rule))
+  }
+  // A medium knows of every title on it, and one that is lost holds nothing.
+  claim every name, title in @titles {
+    every replica in title.lineage.copies {
+      @media.get(replica.medium) is some(medium)
+        and medium.titles.has(name)
+        and not (medium.is_lost and replica.fate is :held)
+    }
+  }
 
 // A recorded discard that left this title short, and so should have been refused.
 pub data Breach { date: Date, title: Text }
@@ -83,7 +97,7 @@ pub fn Archive.discard(edit self, date: Date, targets: [Target]) {
   remaining = @titles_without(targets)
   shortfalls = @shortfalls(remaining, date)
   if not shortfalls.is_empty() { fail Refused { shortfalls } }
-  for name, title in remaining { @titles[name] = title }
+  replace_titles(edit @titles, remaining)
   @today = date
 }
 
@@ -152,7 +166,19 @@ fn Archive.migrate(edit self, date: Date, from: Str, to: Str) {
 }
 
 fn Archive.lose(edit self, medium: Str) {
-  for id in @held_on(medium) { @titles[id.title].lineage.set_fate(id.at, :lost) }
+  held = @held_on(medium)
+  for done, id in held {
+    invariant every name, title in @titles {
+      every at, replica in title.lineage.copies {
+        if replica.medium == medium and replica.fate is :held {
+          held[done..].has(CopyId { title: name, at })
+        }
+      }
+    }
+
+    @titles[id.title].lineage.set_fate(id.at, :lost)
+  }
+
   @media[medium].is_lost = true
 }
 
@@ -161,23 +187,57 @@ fn Archive.record_discard(edit self, date: Date, targets: [Target]) {
   remaining = @titles_without(targets)
   shortfalls = @shortfalls(remaining, date)
   for title, _ in shortfalls { @breaches.push(Breach { date, title }) }
-  for name, title in remaining { @titles[name] = title }
+  replace_titles(edit @titles, remaining)
+}
+
+fn replace_titles(edit titles: Map<Text, Title>, changed: Map<Text, Title>) {
+  claim every name: Text {
+    identical(titles.get(name), changed.get(name) else (old titles).get(name))
+  }
+
+  for name, title in changed { titles[name] = title }
 }
 
 // The titles that a discard would touch, as it would leave them.
 fn Archive.titles_without(self, targets: [Target]) -> Map<Text, Title> {
+  claim succeeds == every target in targets { @holds(target) }
+  claim if succeeds {
+    every name: Text { result.has(name) == @is_touched(targets, name) }
+  }
+
   claim if succeeds {
     every name, title in result {
-      @titles.get(name) is some(was) and identical(title.rule, was.rule)
+      @titles.get(name) is some(was)
+        and identical(title.rule, was.rule)
+        and title.class == was.class
+        and title.lineage.copies == @copies_without(targets, name)
     }
   }
 
+  ids = @find_all_held(targets)
   var remaining = Map<Text, Title>()
-  for target in targets {
-    for id in @find_held(target) {
-      edit title = remaining.get_or_insert_by(id.title, () => @titles[id.title])
-      title.lineage.set_fate(id.at, :discarded)
+  for done, id in ids {
+    invariant every name: Text {
+      remaining.has(name) == any earlier in ids[..done] { earlier.title == name }
     }
+
+    invariant every name, title in remaining {
+      @titles.get(name) is some(was)
+        and identical(title.rule, was.rule)
+        and title.class == was.class
+        and title.lineage.copies.size == was.lineage.copies.size
+        and every at, replica in was.lineage.copies {
+          title.lineage.copies[at]
+            == if ids[..done].has(CopyId { title: name, at }) {
+              Replica { ..replica, fate: :discarded }
+            } else {
+              replica
+            }
+        }
+    }
+
+    edit title = remaining.get_or_insert_by(id.title, () => @titles[id.title])
+    title.lineage.set_fate(id.at, :discarded)
   }
 
   remaining
@@ -214,6 +274,16 @@ fn Medium.next_check(self, date: Date) -> Date {
 
 // The indexes of the copies that a medium has ever held, oldest first.
 fn Title.copies_on(self, medium: Str) -> List<Size> {
+  spec copies = @lineage.copies
+  claim result.size == events.count_on(copies, medium)
+  claim every earlier, at in result {
+    at < copies.size
+      and copies[at].medium == medium
+      and events.count_on(copies[..at], medium) == earlier
+  }
+
+  claim every at, replica in copies { replica.medium != medium or result.has(at) }
+
   var found = List<Size>()
   for at, replica in @lineage.copies {
     if replica.medium == medium { found.push(at) }
@@ -231,6 +301,11 @@ pub fn Archive.copy_name(self, title: Str, at: Size) -> CopyName {
 }
 
 fn Archive.find(self, name: CopyName) -> CopyId {
+  claim if succeeds { @is_named(:one(name), result.title, result.at) }
+  claim every id: CopyId {
+    if @is_named(:one(name), id.title, id.at) { succeeds and id == result }
+  }
+
   found = @title(name.title).copies_on(name.medium)
   if name.number is none and found.size > 1 { fail Problem.ambiguous_copy(name) }
   number = name.number else 1
@@ -238,8 +313,23 @@ fn Archive.find(self, name: CopyName) -> CopyId {
   CopyId { title: name.title, at: found[number - 1] }
 }
 
+// Whether these are exactly the copies that a target names, once each.
+spec fn Archive.lists(self, ids: [CopyId], target: Target) -> Bool {
+  ids.all_distinct(id => id)
+    and (every id in ids { @is_named(target, id.title, id.at) })
+    and every id: CopyId {
+      if @is_named(target, id.title, id.at) { ids.has(id) }
+    }
+}
+
 // The copies that a target names and the archive still has. It fails if there are none.
 fn Archive.find_held(self, target: Target) -> List<CopyId> {
+  claim succeeds == @holds(target)
+  claim if succeeds { @lists(result, target) }
+  claim if succeeds {
+    every id in result { @copies(id.title)[id.at].fate is :held }
+  }
+
   match target {
     :one(name) => {
       id = @find(name)
@@ -254,13 +344,63 @@ fn Archive.find_held(self, target: Target) -> List<CopyId> {
   }
 }
 
-fn Archive.held_on(self, medium: Str) -> List<CopyId> {
-  var held = List<CopyId>()
-  for title in @medium(medium).titles {
-    for at in @titles[title].copies_on(medium) { held.push(CopyId { title, at }) }
+fn Archive.find_all_held(self, targets: [Target]) -> List<CopyId> {
+  claim succeeds == every target in targets { @holds(target) }
+  claim if succeeds {
+    every id: CopyId { result.has(id) == @is_named_by_any(targets, id.title, id.at) }
   }
 
-  held.retain(id => @is_held(id))
+  claim if succeeds {
+    every id in result { @copies(id.title).get(id.at)?.fate == :held }
+  }
+
+  var ids = List<CopyId>()
+  for done, target in targets {
+    invariant every id: CopyId {
+      ids.has(id) == @is_named_by_any(targets[..done], id.title, id.at)
+    }
+
+    ids.append(@find_held(target))
+  }
+
+  ids
+}
+
+fn Archive.held_on(self, medium: Str) -> List<CopyId> {
+  claim succeeds == (@media.get(medium) is some(found) and not found.is_lost)
+  claim if succeeds { @lists(result, :all_on(medium)) }
+
+  var held = List<CopyId>()
+  titles = @medium(medium).titles
+  for title in titles {
+    invariant held.all_distinct(id => id)
+    invariant every id in held {
+      @is_named(:all_on(medium), id.title, id.at) and not _rest.has(id.title)
+    }
+
+    invariant every id: CopyId {
+      if @is_named(:all_on(medium), id.title, id.at) { _rest.has(id.title) or held.has(id) }
+    }
+
+    spec before = held
+    for at, replica in @titles[title].lineage.copies {
+      invariant held.all_distinct(id => id)
+      invariant every id in before { held.has(id) }
+      invariant every id in held {
+        before.has(id)
+          or (id.title == title and id.at < at and @is_named(:all_on(medium), title, id.at))
+      }
+
+      invariant every id: CopyId {
+        if id.title == title and id.at < at and @is_named(:all_on(medium), title, id.at) {
+          held.has(id)
+        }
+      }
+
+      if replica.medium == medium and replica.fate is :held { held.push(CopyId { title, at }) }
+    }
+  }
+
   held
 }
 

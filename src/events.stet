@@ -1,5 +1,6 @@
 // The things that can happen in an archive, and the reasons why a record of one may be rejected.
 import time { Date }
+import ./lineage { Replica }
 
 pub type Event =
   | title(name: Text, class: Text)
@@ -25,6 +26,22 @@ pub fn Target.medium(self) -> Str {
     :one(name) => name.medium
     :all_on(medium) => medium
   }
+}
+
+// Whether this target stands for the copy at this index among a title's copies.
+pub spec fn Target.names(self, title: Str, copies: [Replica], at: Int) -> Bool {
+  replica = copies.get(at) else return false
+  match self {
+    :all_on(medium) => replica.medium == medium and replica.fate is :held
+    :one(name) => name.title == title and replica.medium == name.medium and match name.number {
+      some(number) => count_on(copies[..at], name.medium) == number - 1
+      none => count_on(copies, name.medium) == 1
+    }
+  }
+}
+
+pub spec fn count_on(copies: [Replica], medium: Str) -> Int {
+  copies.count(replica => replica.medium == medium)
 }
 
 pub CopyName is Shown {
