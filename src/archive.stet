@@ -83,6 +83,26 @@ pub fn Archive.record(edit self, date: Date, event: Event) {
 pub fn Archive.discard(edit self, date: Date, targets: [Target]) {
   claim if fails { identical(self, old self) }
 
+  spec before = old self
+  spec is_valid = date >= before.today and every target in targets { before.holds(target) }
+
+  // It's refused just when a title would fall short, and the refusal names just those titles.
+  claim (fails Problem) == not is_valid
+  claim succeeds
+    == (is_valid and every title: Text { not before.would_be_short(targets, title, date) })
+  claim if fails Refused(refused) {
+    every title: Text {
+      refused.shortfalls.has(title) == before.would_be_short(targets, title, date)
+    }
+  }
+
+  // The named copies go, and no other copy changes.
+  claim if succeeds {
+    every title: Text { @copies(title) == before.copies_without(targets, title) }
+  }
+
+  claim identical(@policy, before.policy) and @breaches == before.breaches
+
   // No title disappears, and any that has changed still meets its rule on that day.
   claim if succeeds {
     @today == date and date >= old @today and identical(@media, old @media)
@@ -90,7 +110,7 @@ pub fn Archive.discard(edit self, date: Date, targets: [Target]) {
 
   claim every name, was in old @titles {
     @titles.get(name) is some(title)
-      and (identical(title, was) or was.rule.is_met_by(title.coverage(@media, date)))
+      and (identical(title, was) or is_safe(was.rule, title.lineage.copies, @media, date))
   }
 
   @check_order(date)
@@ -247,7 +267,7 @@ fn Archive.shortfalls(self, titles: Map<Text, Title>, date: Date) -> Map<Text, S
   claim every name: Text {
     result.has(name)
       == (titles.get(name) is some(title)
-        and not title.rule.is_met_by(title.coverage(@media, date)))
+        and not is_safe(title.rule, title.lineage.copies, @media, date))
   }
 
   var shortfalls = Map<Text, Shortfall>()
@@ -421,6 +441,10 @@ pub fn Title.coverage(self, media: Map<Text, Medium>, today: Date) -> Coverage {
     result.sites.has(site) == any name in result.media { media.get(name)?.site == site }
   }
 
+  spec trusted = trusted_media(@lineage.copies, today)
+  claim result.media.size == trusted.size() and result.sites.size == sites_of(trusted, media).size()
+  claim @rule.is_met_by(result) == is_safe(@rule, @lineage.copies, media, today)
+
   var coverage = Coverage {}
   for replica in @lineage.copies {
     if replica.standing(today) is :trusted {
@@ -429,10 +453,19 @@ pub fn Title.coverage(self, media: Map<Text, Medium>, today: Date) -> Coverage {
     }
   }
 
+  prove every name: Text { coverage.media.has(name) == trusted.has(name) }
+  prove every site: Text {
+    coverage.sites.has(site) == any name in coverage.media { media.get(name)?.site == site }
+  }
+
+  proof same_members_same_size(coverage.media, trusted)
+  proof same_members_same_size(coverage.sites, sites_of(trusted, media))
   coverage
 }
 
 // What this title lacks, or none if it meets the policy.
 pub fn Title.shortfall(self, media: Map<Text, Medium>, today: Date) -> Shortfall? {
+  claim (result is none) == is_safe(@rule, @lineage.copies, media, today)
+
   @rule.shortfall(@coverage(media, today))
 }

@@ -37,3 +37,50 @@ pub spec fn Archive.copies_without(self, targets: [Target], title: Str) -> [Repl
     }
   })
 }
+
+// The media that hold a trusted copy. Being a set, it has each just once.
+pub spec fn trusted_media(copies: [Replica], day: Date) -> SpecSet<Text> {
+  opaque
+
+  claim every name: Text {
+    result.has(name) == any replica in copies { replica.medium == name and replica.is_trusted(day) }
+  }
+
+  SpecSet.of(copies.filter(replica => replica.is_trusted(day)).map(replica => replica.medium))
+}
+
+pub spec fn sites_of(names: SpecSet<Text>, media: Map<Text, Medium>) -> SpecSet<Text> {
+  opaque
+
+  claim every site: Text {
+    result.has(site) == any name: Text { names.has(name) and media.get(name)?.site == site }
+  }
+
+  SpecSet.of(
+    media.entry_list().filter(entry => names.has(entry.key)).map(entry => entry.value.site)
+  )
+}
+
+// Whether these copies meet a rule on that day.
+pub spec fn is_safe(rule: Rule, copies: [Replica], media: Map<Text, Medium>, day: Date) -> Bool {
+  trusted = trusted_media(copies, day)
+  sites = sites_of(trusted, media)
+  trusted.size() >= rule.copies
+    and sites.size() >= rule.sites
+    and every site in rule.required_sites { sites.has(site) }
+}
+
+// Whether discarding the targets would take a copy from this title, and leave it short on that day.
+pub spec fn Archive.would_be_short(self, targets: [Target], title: Str, day: Date) -> Bool {
+  @is_touched(targets, title)
+    and @titles.get(title) is some(found)
+    and not is_safe(found.rule, @copies_without(targets, title), @media, day)
+}
+
+proof fn same_members_same_size(real: Set<Text>, model: SpecSet<Text>) {
+  require every name: Text { real.has(name) == model.has(name) }
+  claim real.size == model.size()
+
+  pigeonhole(real.keys(), name => name, model.keys())
+  pigeonhole(model.keys(), name => name, real.keys())
+}

@@ -1,5 +1,5 @@
 // How safely each title is held, and which titles are in the most danger.
-import ./archive { Archive, Title }
+import ./archive { Archive, Title, is_safe, trusted_media }
 import ./policy { Shortfall }
 
 // A title that falls short of the policy. The counts are of different media.
@@ -14,14 +14,14 @@ pub data Endangered {
 // unproven ones to fall back on, and then the widest gap.
 pub fn endangered(archive: Archive) -> List<Endangered> {
   claim every name, title in archive.titles {
-    title.rule.is_met_by(title.coverage(archive.media, archive.today))
+    is_safe(title.rule, title.lineage.copies, archive.media, archive.today)
       or any entry in result { entry.title == name }
   }
 
   claim every entry in result {
     archive.titles.get(entry.title) is some(title)
-      and entry.trusted == title.coverage(archive.media, archive.today).media.size
-      and not title.rule.is_met_by(title.coverage(archive.media, archive.today))
+      and entry.trusted == trusted_media(title.lineage.copies, archive.today).size()
+      and not is_safe(title.rule, title.lineage.copies, archive.media, archive.today)
   }
 
   claim result.all_distinct(entry => entry.title)
@@ -40,7 +40,11 @@ pub fn endangered(archive: Archive) -> List<Endangered> {
 }
 
 fn assess(archive: Archive, name: Str, title: Title) -> Endangered? {
-  claim if result is some(entry) { entry.title == name }
+  claim (result is none) == is_safe(title.rule, title.lineage.copies, archive.media, archive.today)
+  claim if result is some(entry) {
+    entry.title == name
+      and entry.trusted == trusted_media(title.lineage.copies, archive.today).size()
+  }
 
   coverage = title.coverage(archive.media, archive.today)
   shortfall = try title.rule.shortfall(coverage)
