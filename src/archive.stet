@@ -1,9 +1,9 @@
 // The state of a whole archive, which is built by recording events in the order that they happened.
-part archive_spec
+part archive_spec, event_spec
 
 import time { Date }
 import ./events { CopyName, Event, Problem, Target }
-import ./lineage { Lineage, Replica }
+import ./lineage { Lineage, Replica, inherits_doubt }
 import ./policy { Coverage, Days, Policy, Rule, Shortfall }
 
 pub data Title { class: Text, rule: Rule, lineage: Lineage }
@@ -59,6 +59,12 @@ pub fn Archive.advance_to(edit self, date: Date) {
 // Records something that has happened. If it's rejected, the archive stays as it was.
 pub fn Archive.record(edit self, date: Date, event: Event) {
   claim if succeeds { @today == date } else { identical(self, old self) }
+
+  spec before = old self
+  claim succeeds == before.accepts(date, event)
+  claim if succeeds {
+    every title: Text { before.is_outcome(date, event, title, @copies(title)) }
+  }
 
   @check_order(date)
   match event {
@@ -150,16 +156,70 @@ fn Archive.ingest(edit self, date: Date, title: Str, medium: Str) {
 }
 
 fn Archive.duplicate(edit self, date: Date, sources: Target, to: Str) {
+  spec before = old self
+  claim succeeds == (before.holds(sources) and before.due(to, date) is not none)
+  claim if fails { identical(self, before) }
+  claim if succeeds and before.due(to, date) is some(day) {
+    every title: Text {
+      before.is_after_copying(sources, to, day, title, @copies(title))
+    }
+  }
+
   due = @medium(to).next_check(date)
-  for source in @find_held(sources) {
+  ids = @find_held(sources)
+  for done, source in ids {
+    invariant every title: Text { before.copies(title).is_prefix_of(@copies(title)) }
+    invariant every title: Text {
+      every new in before.copies(title).size..@copies(title).size {
+        @copies(title)[new].source is some(from)
+          and ids[..done].has(CopyId { title, at: from })
+          and from < before.copies(title).size
+          and @copies(title)[new].is_new_copy_of(before.copies(title)[from], to, due)
+      }
+    }
+
+    invariant every title: Text {
+      every new in before.copies(title).size..@copies(title).size {
+        every other in before.copies(title).size..new {
+          @copies(title)[other].source != @copies(title)[new].source
+        }
+      }
+    }
+
+    invariant every id in ids[..done] {
+      any new in before.copies(id.title).size..@copies(id.title).size {
+        @copies(id.title)[new].source == id.at
+      }
+    }
+
     @titles[source.title].lineage.duplicate(source.at, to, due)
     @media[to].titles.add(source.title)
   }
 }
 
 fn Archive.record_pass(edit self, date: Date, target: Target) {
+  spec before = old self
+  claim succeeds == (before.holds(target) and before.due(target.medium(), date) is not none)
+  claim if fails { identical(self, before) }
+  claim if succeeds and before.due(target.medium(), date) is some(day) {
+    every title: Text { before.is_after_pass(target, day, title, @copies(title)) }
+  }
+
   due = @medium(target.medium()).next_check(date)
-  for id in @find_held(target) {
+  ids = @find_held(target)
+  for done, id in ids {
+    invariant every title: Text {
+      was = before.copies(title)
+      @copies(title).size == was.size and every at, replica in was {
+        if ids[..done].has(CopyId { title, at })
+            and (target is :one(_) or replica.condition != :damaged) {
+          @copies(title)[at].is_renewal_of(replica, due, was.size)
+        } else {
+          @copies(title)[at] == replica
+        }
+      }
+    }
+
     edit lineage = @titles[id.title].lineage
 
     // A routine check of a whole tape mustn't quietly overrule a known failure.
@@ -169,9 +229,30 @@ fn Archive.record_pass(edit self, date: Date, target: Target) {
 }
 
 fn Archive.record_failure(edit self, target: Target) {
+  spec before = old self
+  claim succeeds == any title: Text { before.is_touched([target], title) }
+  claim if fails { identical(self, before) }
+  claim if succeeds {
+    every title: Text { before.is_after_failure(target, title, @copies(title)) }
+  }
+
   // Damage may come to light after a copy is gone, and it still matters to the copies made from it.
   failed: List<CopyId> = if target is :one(name) { [@find(name)] } else { @find_held(target) }
-  for id in failed { @titles[id.title].lineage.record_failure(id.at) }
+  prove before.lists(failed, target)
+  for done, id in failed {
+    invariant every title: Text {
+      now = @copies(title)
+      now.size == before.copies(title).size and every at, replica in before.copies(title) {
+        now[at] == after_failure(
+          replica,
+          failed[..done].has(CopyId { title, at }),
+          inherits_doubt(now, at),
+        )
+      }
+    }
+
+    @titles[id.title].lineage.record_failure(id.at)
+  }
 }
 
 fn Archive.move(edit self, medium: Str, site: Str) {
@@ -186,17 +267,36 @@ fn Archive.migrate(edit self, date: Date, from: Str, to: Str) {
 }
 
 fn Archive.lose(edit self, medium: Str) {
+  spec before = old self
+  claim succeeds == before.has_medium(medium)
+  claim if fails { identical(self, before) }
+  claim if succeeds {
+    every title: Text { before.is_after_loss(medium, title, @copies(title)) }
+  }
+
   held = @held_on(medium)
   for done, id in held {
-    invariant every name, title in @titles {
-      every at, replica in title.lineage.copies {
-        if replica.medium == medium and replica.fate is :held {
-          held[done..].has(CopyId { title: name, at })
+    invariant every title: Text {
+      @copies(title).size == before.copies(title).size
+        and every at, replica in before.copies(title) {
+          @copies(title)[at]
+            == if held[..done].has(CopyId { title, at }) {
+              Replica { ..replica, fate: :lost }
+            } else {
+              replica
+            }
         }
-      }
     }
 
     @titles[id.title].lineage.set_fate(id.at, :lost)
+  }
+
+  prove every name, title in @titles {
+    every replica in title.lineage.copies {
+      not (replica.medium == medium and replica.fate is :held)
+    }
+  } by {
+    prove before.is_after_loss(medium, name, @copies(name))
   }
 
   @media[medium].is_lost = true

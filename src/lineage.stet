@@ -115,14 +115,20 @@ pub fn Lineage.duplicate(edit self, from: Size, medium: Str, due: Date) {
   @copies.push(Replica { medium, trusted_through, source: from, condition })
 }
 
+// Whether this is `was` just after it passed a check, when its title had had `count` copies.
+pub spec fn Replica.is_renewal_of(self, was: Replica, due: Date, count: Int) -> Bool {
+  @condition is :sound
+    and @trusted_through == due
+    and @copies_at_last_pass == count
+    and (@medium, @source, @fate) == (was.medium, was.source, was.fate)
+}
+
 // Records that a copy passed a check, and is next `due` for one on that day.
 pub fn Lineage.record_pass(edit self, checked: Size, due: Date) {
   require checked < @copies.size
 
   claim @copies.size == old @copies.size
-  claim @copies[checked].condition is :sound and @copies[checked].trusted_through == due
-  claim @copies[checked].copies_at_last_pass == @copies.size
-  claim @copies[checked].fate == (old @copies)[checked].fate
+  claim @copies[checked].is_renewal_of((old @copies)[checked], due, @copies.size)
 
   // One copy's check never clears another.
   claim every at, replica in old @copies { at == checked or @copies[at] == replica }

@@ -1,0 +1,123 @@
+// When each event has to be accepted, and what it has to do. `Archive.record` claims all of this.
+// `self` is always the archive before the event, and `now` is one title's copies after it.
+part of archive
+
+pub spec fn Archive.accepts(self, date: Date, event: Event) -> Bool {
+  date >= @today and match event {
+    :title(name, class) => not @titles.has(name) and @policy.classes.has(class)
+    :medium(name, kind, site) =>
+      not @media.has(name) and @policy.check_every_days.has(kind) and @policy.sites.has(site)
+    :ingested(title, medium) => @titles.has(title) and @due(medium, date) is not none
+    :copied(source, to) => @holds(:one(source)) and @due(to, date) is not none
+    :passed(target) => @holds(target) and @due(target.medium(), date) is not none
+    :failed(target) => any title: Text { @is_touched([target], title) }
+    :moved(medium, site) => @has_medium(medium) and @policy.sites.has(site)
+    :migrated(from, to) => from != to and @holds(:all_on(from)) and @due(to, date) is not none
+    :lost(medium) => @has_medium(medium)
+    :discarded(targets) => every target in targets { @holds(target) }
+  }
+}
+
+pub spec fn Archive.has_medium(self, name: Str) -> Bool {
+  @media.get(name) is some(medium) and not medium.is_lost
+}
+
+// When a copy on this medium is due, if it's written or checked on that date. It's none if the
+// medium can't be used.
+pub spec fn Archive.due(self, name: Str, date: Date) -> Date? {
+  medium = @media.get(name) else return none
+  if medium.is_lost { none } else { date.plus_days(medium.check_every) }
+}
+
+pub spec fn Archive.is_outcome(self, date: Date, event: Event, title: Str, now: [Replica]) -> Bool {
+  match event {
+    :title(_, _) | :medium(_, _, _) | :moved(_, _) => now == @copies(title)
+    :ingested(name, medium) => if name == title {
+      @due(medium, date) is some(due)
+        and now == @copies(title) + [Replica { medium, trusted_through: due }]
+    } else {
+      now == @copies(title)
+    }
+    :copied(source, to) =>
+      @due(to, date) is some(due) and @is_after_copying(:one(source), to, due, title, now)
+    :migrated(from, to) =>
+      @due(to, date) is some(due) and @is_after_copying(:all_on(from), to, due, title, now)
+    :passed(target) =>
+      @due(target.medium(), date) is some(due) and @is_after_pass(target, due, title, now)
+    :failed(target) => @is_after_failure(target, title, now)
+    :lost(medium) => @is_after_loss(medium, title, now)
+    :discarded(targets) => now == @copies_without(targets, title)
+  }
+}
+
+// The old copies stay as they were, and each one that's named is copied just once.
+pub spec fn Archive.is_after_copying(
+  self,
+  sources: Target,
+  to: Str,
+  due: Date,
+  title: Str,
+  now: [Replica],
+) -> Bool {
+  was = @copies(title)
+  was.is_prefix_of(now)
+    and (every new in was.size..now.size {
+      now[new].source is some(from)
+        and @is_named(sources, title, from)
+        and now[new].is_new_copy_of(was[from], to, due)
+        and every other in was.size..new { now[other].source != from }
+    })
+    and every from in 0..was.size {
+      if @is_named(sources, title, from) {
+        any new in was.size..now.size { now[new].source == from }
+      }
+    }
+}
+
+// The named copies are trusted until they're due, except that a whole medium's pass leaves a
+// damaged copy alone.
+pub spec fn Archive.is_after_pass(
+  self,
+  target: Target,
+  due: Date,
+  title: Str,
+  now: [Replica],
+) -> Bool {
+  was = @copies(title)
+  now.size == was.size and every at, replica in was {
+    if @is_named(target, title, at) and (target is :one(_) or replica.condition != :damaged) {
+      now[at].is_renewal_of(replica, due, was.size)
+    } else {
+      now[at] == replica
+    }
+  }
+}
+
+// The named copies are damaged, and those that may share their damage are suspect.
+pub spec fn Archive.is_after_failure(self, target: Target, title: Str, now: [Replica]) -> Bool {
+  was = @copies(title)
+  now.size == was.size and every at, replica in was {
+    now[at] == after_failure(replica, @is_named(target, title, at), inherits_doubt(now, at))
+  }
+}
+
+pub spec fn after_failure(replica: Replica, has_failed: Bool, is_in_doubt: Bool) -> Replica {
+  if has_failed { return Replica { ..replica, condition: :damaged } }
+  if is_in_doubt and replica.condition is :sound {
+    Replica { ..replica, condition: :suspect }
+  } else {
+    replica
+  }
+}
+
+pub spec fn Archive.is_after_loss(self, medium: Str, title: Str, now: [Replica]) -> Bool {
+  was = @copies(title)
+  now.size == was.size and every at, replica in was {
+    now[at]
+      == if replica.medium == medium and replica.fate is :held {
+        Replica { ..replica, fate: :lost }
+      } else {
+        replica
+      }
+  }
+}
