@@ -3,7 +3,7 @@ part archive_spec, event_spec
 
 import time { Date }
 import ./events { CopyName, Event, Problem, Target }
-import ./lineage { Lineage, Replica, inherits_doubt }
+import ./lineage { Lineage, Replica, inherits_doubt, keeps_history }
 import ./policy { Coverage, Days, Policy, Rule, Shortfall }
 
 pub data Title { class: Text, rule: Rule, lineage: Lineage }
@@ -35,6 +35,10 @@ pub type Archive {
         and not (medium.is_lost and replica.fate is :held)
     }
   }
+  // Whatever is recorded or asked, a lost or discarded copy stays gone.
+  claim every method {
+    every title: Text { keeps_history((old self).copies(title), @copies(title)) }
+  }
 
 // A recorded discard that left this title short, and so should have been refused.
 pub data Breach { date: Date, title: Text }
@@ -64,6 +68,28 @@ pub fn Archive.record(edit self, date: Date, event: Event) {
   claim succeeds == before.accepts(date, event)
   claim if succeeds {
     every title: Text { before.is_outcome(date, event, title, @copies(title)) }
+  }
+
+  claim if succeeds {
+    every name: Text {
+      @titles.get(name)?.class == before.class_after(event, name)
+        and before.is_medium_after(event, name, @media.get(name))
+    }
+  }
+
+  claim identical(@policy, before.policy)
+  claim if succeeds and event is :discarded(targets) {
+    before.adds_breaches(date, targets, @breaches)
+  } else {
+    @breaches == before.breaches
+  }
+
+  // Trust never comes from nowhere. A copy that has it had it already, has just passed its own
+  // check, has just come from outside, or has just been made from a copy that has it.
+  claim every title: Text {
+    every at, replica in @copies(title) {
+      if replica.is_trusted(date) { before.explains_trust(date, event, title, at, replica) }
+    }
   }
 
   @check_order(date)
@@ -158,7 +184,7 @@ fn Archive.ingest(edit self, date: Date, title: Str, medium: Str) {
 fn Archive.duplicate(edit self, date: Date, sources: Target, to: Str) {
   spec before = old self
   claim succeeds == (before.holds(sources) and before.due(to, date) is not none)
-  claim if fails { identical(self, before) }
+  claim if succeeds { @has_titles_of(before) } else { identical(self, before) }
   claim if succeeds and before.due(to, date) is some(day) {
     every title: Text {
       before.is_after_copying(sources, to, day, title, @copies(title))
@@ -200,7 +226,7 @@ fn Archive.duplicate(edit self, date: Date, sources: Target, to: Str) {
 fn Archive.record_pass(edit self, date: Date, target: Target) {
   spec before = old self
   claim succeeds == (before.holds(target) and before.due(target.medium(), date) is not none)
-  claim if fails { identical(self, before) }
+  claim if succeeds { @has_titles_of(before) } else { identical(self, before) }
   claim if succeeds and before.due(target.medium(), date) is some(day) {
     every title: Text { before.is_after_pass(target, day, title, @copies(title)) }
   }
@@ -231,7 +257,7 @@ fn Archive.record_pass(edit self, date: Date, target: Target) {
 fn Archive.record_failure(edit self, target: Target) {
   spec before = old self
   claim succeeds == any title: Text { before.is_touched([target], title) }
-  claim if fails { identical(self, before) }
+  claim if succeeds { @has_titles_of(before) } else { identical(self, before) }
   claim if succeeds {
     every title: Text { before.is_after_failure(target, title, @copies(title)) }
   }
@@ -269,7 +295,7 @@ fn Archive.migrate(edit self, date: Date, from: Str, to: Str) {
 fn Archive.lose(edit self, medium: Str) {
   spec before = old self
   claim succeeds == before.has_medium(medium)
-  claim if fails { identical(self, before) }
+  claim if succeeds { @has_titles_of(before) } else { identical(self, before) }
   claim if succeeds {
     every title: Text { before.is_after_loss(medium, title, @copies(title)) }
   }
@@ -304,6 +330,15 @@ fn Archive.lose(edit self, medium: Str) {
 
 // The copies are gone whether or not that was allowed, and counting them would hide the loss.
 fn Archive.record_discard(edit self, date: Date, targets: [Target]) {
+  spec before = old self
+  claim succeeds == every target in targets { before.holds(target) }
+  claim if succeeds { @has_titles_of(before) } else { identical(self, before) }
+  claim if succeeds {
+    every title: Text { @copies(title) == before.copies_without(targets, title) }
+  }
+
+  claim if succeeds { before.adds_breaches(date, targets, @breaches) }
+
   remaining = @titles_without(targets)
   shortfalls = @shortfalls(remaining, date)
   for title, _ in shortfalls { @breaches.push(Breach { date, title }) }

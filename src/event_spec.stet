@@ -121,3 +121,59 @@ pub spec fn Archive.is_after_loss(self, medium: Str, title: Str, now: [Replica])
       }
   }
 }
+
+// The class of a title that has been declared.
+pub spec fn Archive.class_after(self, event: Event, title: Str) -> Text? {
+  if event is :title(name, class) and name == title { return class }
+  @titles.get(title)?.class
+}
+
+spec fn Archive.has_titles_of(self, other: Archive) -> Bool {
+  every name: Text { @titles.get(name)?.class == other.titles.get(name)?.class }
+}
+
+// Whether `now` is this medium after the event. Only a move changes its site, only a loss loses it,
+// and it keeps the interval that the policy gives its kind.
+pub spec fn Archive.is_medium_after(self, event: Event, name: Str, now: Medium?) -> Bool {
+  if event is :medium(declared, kind, site) and declared == name {
+    return now is some(medium)
+      and medium.site == site
+      and not medium.is_lost
+      and @policy.check_every_days.get(kind) == medium.check_every
+  }
+
+  was = @media.get(name) else return now is none
+  now is some(medium)
+    and medium.check_every == was.check_every
+    and medium.site
+      == (if event is :moved(moved, site) and moved == name { site } else { was.site })
+    and medium.is_lost == (was.is_lost or (event is :lost(lost) and lost == name))
+}
+
+// Whether `breaches` adds just one for each title that a logged discard left short on its own date.
+pub spec fn Archive.adds_breaches(self, date: Date, targets: [Target], breaches: [Breach]) -> Bool {
+  if not @breaches.is_prefix_of(breaches) { return false }
+  added = breaches[@breaches.size..]
+  added.all_distinct(breach => breach.title)
+    and (every breach in added { breach.date == date })
+    and every title: Text {
+      @would_be_short(targets, title, date) == any breach in added { breach.title == title }
+    }
+}
+
+// Whether there's a reason for `replica`, which is at this index after the event, to be trusted.
+pub spec fn Archive.explains_trust(
+  self,
+  date: Date,
+  event: Event,
+  title: Str,
+  at: Int,
+  replica: Replica,
+) -> Bool {
+  if @copies(title).get(at) is some(was) {
+    return was.is_trusted(date) or (event is :passed(target) and @is_named(target, title, at))
+  }
+
+  from = replica.source else return event is :ingested(_, _)
+  @copies(title).get(from) is some(source) and source.is_trusted(date)
+}
