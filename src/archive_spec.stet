@@ -77,7 +77,7 @@ pub spec fn Archive.would_be_short(self, targets: [Target], title: Str, day: Dat
     and not is_safe(found.rule, @copies_without(targets, title), @media, day)
 }
 
-proof fn same_members_same_size(real: Set<Text>, model: SpecSet<Text>) {
+pub proof fn same_members_same_size(real: Set<Text>, model: SpecSet<Text>) {
   require every name: Text { real.has(name) == model.has(name) }
   claim real.size == model.size()
 
