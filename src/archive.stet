@@ -449,9 +449,13 @@ fn Title.copies_on(self, medium: Str) -> List<Size> {
 
 // The name by which events refer to the copy at this index in a title's lineage.
 pub fn Archive.copy_name(self, title: Str, at: Size) -> CopyName {
+  // It names that copy, and no other.
+  claim result.title == title
+  claim every other: Size { @is_named(:one(result), title, other) == (other == at) }
+
   medium = @titles[title].lineage.copies[at].medium
   neighbors = @titles[title].copies_on(medium)
-  number: Int? = if neighbors.size > 1 { neighbors.count(other => other <= at) } else { none }
+  number: Int? = if neighbors.size > 1 { neighbors.find(at).map(index => index + 1) } else { none }
   CopyName { title, medium, number }
 }
 

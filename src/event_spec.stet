@@ -25,6 +25,8 @@ pub spec fn Archive.has_medium(self, name: Str) -> Bool {
 // When a copy on this medium is due, if it's written or checked on that date. It's none if the
 // medium can't be used.
 pub spec fn Archive.due(self, name: Str, date: Date) -> Date? {
+  claim if result is some(day) { date < day }
+
   medium = @media.get(name) else return none
   if medium.is_lost { none } else { date.plus_days(medium.check_every) }
 }

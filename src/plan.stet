@@ -1,8 +1,8 @@
 // Works out the checks and copies that would bring a title up to the policy.
-part proofs/plan
+part proofs/plan, proofs/carrying_out
 
 import time { Date }
-import ./archive { Archive, Title, same_members_same_size, sites_of }
+import ./archive { Archive, Title, is_safe, same_members_same_size, sites_of, trusted_media }
 import ./lineage { Replica }
 import ./policy { Coverage }
 
