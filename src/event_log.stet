@@ -1,4 +1,6 @@
 // The archivist's log: a text with a date and an event on each line.
+part proofs/reading_back
+
 import time { Date }
 import ./archive { Archive }
 import ./events { CopyName, Event, Target }
@@ -44,11 +46,35 @@ pub fn with_discard(policy: Policy, log: Str, today: Date, targets: [Target]) ->
   var archive = replay(policy, log, today)
   archive.discard(today, targets)
   line_break = if log.ends_with("\n") { "" } else { "\n" }
-  "{log}{line_break}{today} discarded {targets.map(target => target.text()).join(" ")}\n"
+  "{log}{line_break}{discard_line(today, targets)}\n"
+}
+
+fn discard_line(date: Date, targets: [Target]) -> Text {
+  claim if can_be_logged(targets) { says_discarded(result, date, targets) }
+
+  names = targets.map(target => target.text())
+  line = "{date} discarded {names.join(" ")}"
+  prove if can_be_logged(targets) { says_discarded(line, date, targets) } by {
+    line_says_discarded(line, date, targets, names)
+  }
+
+  line
 }
 
 // Returns none for a line that is blank or only a comment.
 fn parse_line(line: Str) -> (Date, Event)? {
+  claim if succeeds and result is some((_, event)) { declares_a_good_name(event) }
+  claim every day: Date {
+    every targets: List<Target> {
+      if says_discarded(line, day, targets) {
+        succeeds
+          and result is some((read_day, :discarded(read_targets)))
+          and read_day == day
+          and read_targets == targets
+      }
+    }
+  }
+
   var words = line.words().list()
   if words.find_where(word => word.starts_with("#")) is some(comment) { words.truncate(comment) }
   first = try words.first()
@@ -57,6 +83,13 @@ fn parse_line(line: Str) -> (Date, Event)? {
 }
 
 fn parse_event(words: [Str]) -> Event {
+  claim if succeeds and every word in words { is_word(word) } { declares_a_good_name(result) }
+  claim every targets: List<Target> {
+    if words.first() == "discarded" and spell(words[1..], targets) {
+      succeeds and result is :discarded(found) and found == targets
+    }
+  }
+
   match words {
     ["title", name, class] => :title(parse_name(name), class)
     ["medium", name, kind, "at", site] => :medium(parse_name(name), kind, site)
@@ -92,10 +125,18 @@ fn expected_form(words: [Str]) -> Text {
 
 // Reads MEDIUM, TITLE@MEDIUM or TITLE@MEDIUM:NUMBER.
 pub fn parse_target(word: Str) -> Target {
+  claim every target: Target {
+    if spells(word, target) { succeeds and result == target }
+  }
+
   if word.has('@') { :one(parse_copy(word)) } else { :all_on(parse_name(word)) }
 }
 
 fn parse_copy(word: Str) -> CopyName {
+  claim every meant: CopyName {
+    if spells(word, :one(meant)) { succeeds and result == meant }
+  }
+
   (title, some(place)) = word.cut('@') else fail BadSyntax { expected: "a copy, as TITLE@MEDIUM" }
   (medium, suffix) = place.cut(':')
   var name = CopyName { title: parse_name(title), medium: parse_name(medium) }
@@ -108,6 +149,9 @@ fn parse_copy(word: Str) -> CopyName {
 }
 
 fn parse_name(word: Str) -> Text {
+  claim succeeds == is_name(word)
+  claim if succeeds { result == word }
+
   if word.is_empty()
       or word.chars.any(c => c is '@' | ':' or c.is_space() or c.is_unsafe_to_print()) {
     fail BadSyntax { expected: "a name with no @, colon, space or control character" }
