@@ -1,13 +1,16 @@
 // The archivist's log: a text with a date and an event on each line.
-part proofs/reading_back
+part proofs/reading_back, proofs/replaying
 
 import time { Date }
 import ./archive { Archive }
 import ./events { CopyName, Event, Target }
 import ./policy { Policy }
 
+const byte_order_mark = "\u{feff}"
+
 pub data BadSyntax { expected: Text }
 pub data BadLine { number: Int, reason: Text }
+data InFuture { date: Date, today: Date }
 
 pub BadSyntax is Shown {
   fn text(self) -> Text { "expected {@expected}" }
@@ -17,23 +20,40 @@ pub BadLine is Shown {
   fn text(self) -> Text { "line {@number}: {@reason}" }
 }
 
+InFuture is Shown {
+  fn text(self) -> Text { "{@date} is in the future, as of {@today}" }
+}
+
 // Returns the archive as it stands on `today`. One bad line rejects the whole log, because the line
 // that was skipped could be the failure that matters.
 pub fn replay(take policy: Policy, log: Str, today: Date) -> Archive {
-  var archive = Archive(policy)
-  for index, line in log.trim_prefix("\u{feff}").lines() {
-    number = index + 1
-    entry = parse_line(line) catch e { fail BadLine { number, reason: e.text() } }
-    (date, event) = entry else continue
-    if date > today {
-      fail BadLine { number, reason: "{date} is in the future, as of {today}" }
-    }
+  spec start = Archive(old policy)
+  spec outcome = after_lines(start, lines_of(log), today)
+  claim if fails { outcome is some(:rejected) }
+  claim if succeeds {
+    outcome is some(:read(found)) and has_same_records(result, found) and result.today == today
+  }
 
-    archive.record(date, event) catch e { fail BadLine { number, reason: e.text() } }
+  var archive = Archive(policy)
+  for index, line in log.trim_prefix(byte_order_mark).split('\n') {
+    invariant index <= lines_of(log).size and _rest.remaining() == lines_of(log)[index..]
+    invariant after_lines(start, lines_of(log)[..index], today) is some(:read(found))
+      and identical(found, archive)
+
+    replay_line(edit archive, line, today) catch e {
+      proof stays_rejected(start, lines_of(log), index + 1, today)
+      fail BadLine { number: index + 1, reason: "{e}" }
+    }
   }
 
   archive.advance_to(today) catch _ { panic("no entry is later than today") }
   archive
+}
+
+fn replay_line(edit archive: Archive, line: Str, today: Date) {
+  (date, event) = parse_line(line) else return
+  if date > today { fail InFuture { date, today } }
+  archive.record(date, event)
 }
 
 // Returns the log with a line added that discards these copies. It fails with `archive.Refused` if
@@ -43,10 +63,34 @@ pub fn with_discard(policy: Policy, log: Str, today: Date, targets: [Target]) ->
 
   claim if succeeds { Archive.discard(date: today, targets: targets) returned _ }
 
+  // The old log is kept. The new one replays to the same copies without the targets, and no new
+  // breach.
+  claim if succeeds { log.bytes.is_prefix_of(result.bytes) }
+  claim if succeeds and is_readable(policy, result, today) returns answer { answer }
+  claim if succeeds
+      and replay(policy, log, today) returns was
+      and replay(policy, result, today) returns now {
+    is_discard_of(was, targets, today, now)
+  }
+
   var archive = replay(policy, log, today)
+  spec judged = archive
   archive.discard(today, targets)
   line_break = if log.ends_with("\n") { "" } else { "\n" }
-  "{log}{line_break}{discard_line(today, targets)}\n"
+  line = discard_line(today, targets)
+  longer = "{log}{line_break}{line}\n"
+  spec start = Archive(policy)
+  proof held_targets_can_be_logged(start, lines_of(log), today, judged, targets)
+  proof added_line_is_read_last(start, log, line, longer, today)
+  proof discard_is_replayed(start, lines_of(log), line, today, judged, targets)
+  longer
+}
+
+spec fn is_discard_of(was: Archive, targets: [Target], today: Date, now: Archive) -> Bool {
+  now.breaches == was.breaches and every title: Text {
+    now.copies(title) == was.copies_without(targets, title)
+      and not was.would_be_short(targets, title, today)
+  }
 }
 
 fn discard_line(date: Date, targets: [Target]) -> Text {
@@ -63,6 +107,7 @@ fn discard_line(date: Date, targets: [Target]) -> Text {
 
 // Returns none for a line that is blank or only a comment.
 fn parse_line(line: Str) -> (Date, Event)? {
+  claim if line.is_empty() { succeeds and result is none }
   claim if succeeds and result is some((_, event)) { declares_a_good_name(event) }
   claim every day: Date {
     every targets: List<Target> {

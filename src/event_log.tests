@@ -115,3 +115,24 @@ test "a damaged log is read or rejected, without a panic" (position: u16, new_by
   if new_byte is some(byte) { log[at] = byte } else { log.truncate(at) }
   _ = complaint(log.utf8_lossy())
 }
+
+test "a discard is read back, whatever the names are and however the log starts and ends" {
+  name = each("ep#2", "été", "discarded", "2025-01-01", `"a\b"`)
+  start = each("", "\u{feff}")
+  ending = each("", "\n", "\r", "\r\n", " # a comment")
+  events = "title {name} news; medium {name} tape at leeds; ingested {name} to A; migrated A to B"
+    + "; migrated A to B; migrated A to {name}"
+  log = start + log_of(events).trim_end() + ending
+  targets = [parse_target(name), parse_target("{name}@B:2")]
+  archive = replayed(with_discard(Policy.parse(fixtures.policy_json), log, fixtures.today, targets))
+  expect archive.title(name).lineage.copies.map(replica => replica.fate)
+    == [:held, :held, :discarded, :discarded]
+  expect archive.breaches.is_empty()
+}
+
+test "blank lines and comments count toward a bad line's number" {
+  expect replayed("\u{feff}# The log\r\n\r\n\n2025-01-01 lost A\r\n") fails BadLine {
+    number: 4,
+    ..,
+  }
+}

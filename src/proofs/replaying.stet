@@ -1,0 +1,150 @@
+// Why a log with a line added replays as it did before, and then takes in that line.
+part of event_log
+
+type Outcome = read(Archive) | rejected
+
+fn is_readable(policy: Policy, log: Str, today: Date) -> Bool {
+  _ = replay(policy, log, today) catch _ { return false }
+  true
+}
+
+// This lets a proof call `replay_line`. It's none only if that doesn't return.
+fn after_line(archive: Archive, line: [u8], today: Date) -> Outcome? {
+  claim if line.is_empty() and result is some(outcome) {
+    outcome is :read(now) and identical(now, archive)
+  }
+
+  claim if is_from_a_log(archive, today) and result is some(:read(now)) {
+    is_from_a_log(now, today)
+  }
+
+  claim every targets: List<Target> {
+    if result is some(outcome)
+        and says_discarded(line, today, targets)
+        and allows(archive, targets, today) {
+      outcome is :read(now) and is_discard_of(archive, targets, today, now)
+    }
+  }
+
+  var next = copy archive
+  replay_line(edit next, try line.utf8(), today) catch _ { return :rejected }
+  prove every targets: List<Target> {
+    if allows(archive, targets, today) and archive.adds_breaches(today, targets, next.breaches) {
+      next.breaches == archive.breaches
+    }
+  } by {
+    if next.breaches[archive.breaches.size..].first() is some(breach) {
+      prove archive.would_be_short(targets, breach.title, today)
+    }
+  }
+
+  :read(next)
+}
+
+spec fn after_lines(start: Archive, lines: [[u8]], today: Date) -> Outcome? {
+  claim if is_from_a_log(start, today) and result is some(:read(now)) { is_from_a_log(now, today) }
+
+  last = lines.last() else return :read(start)
+  then_line(after_lines(start, lines[..lines.size - 1], today), last, today)
+}
+
+spec fn then_line(so_far: Outcome?, line: [u8], today: Date) -> Outcome? {
+  some(:read(archive)) = so_far else return so_far
+  if line.size > 1 << 48 { return none }  // Code can't hold a longer one.
+  if line.size == 0 { so_far } else { after_line(archive, line, today) }
+}
+
+spec fn lines_of(log: [u8]) -> [[u8]] { without_mark(log).parts('\n') }
+
+spec fn without_mark(log: [u8]) -> [u8] {
+  if log.starts_with(byte_order_mark) { log[byte_order_mark.size..] } else { log }
+}
+
+// What's true of an archive that has only been given a log's lines.
+spec fn is_from_a_log(archive: Archive, today: Date) -> Bool {
+  archive.today <= today and every name: Text {
+    if archive.titles.has(name) or archive.media.has(name) { is_good_name(name) }
+  }
+}
+
+// Whether two archives differ in nothing but the day.
+spec fn has_same_records(a: Archive, b: Archive) -> Bool {
+  identical(a.policy, b.policy)
+    and identical(a.titles, b.titles)
+    and identical(a.media, b.media)
+    and a.breaches == b.breaches
+}
+
+spec fn allows(archive: Archive, targets: [Target], today: Date) -> Bool {
+  archive.today <= today
+    and (every target in targets { archive.holds(target) })
+    and every title: Text { not archive.would_be_short(targets, title, today) }
+}
+
+proof fn stays_rejected(start: Archive, lines: [[u8]], count: Int, today: Date) {
+  require 0 <= count <= lines.size, after_lines(start, lines[..count], today) is some(:rejected)
+  claim after_lines(start, lines, today) is some(:rejected)
+
+  if count < lines.size { stays_rejected(start, lines[..lines.size - 1], count, today) }
+}
+
+proof fn held_targets_can_be_logged(
+  start: Archive,
+  lines: [[u8]],
+  today: Date,
+  judged: Archive,
+  targets: [Target],
+) {
+  require is_from_a_log(start, today), targets.size > 0, allows(judged, targets, today)
+  require after_lines(start, lines, today) is some(:read(found)) and has_same_records(judged, found)
+  claim can_be_logged(targets)
+}
+
+proof fn added_line_is_read_last(start: Archive, log: [u8], line: [u8], longer: [u8], today: Date) {
+  require not line.has('\n'), log.size > 0
+  require longer
+    == if log.ends_with("\n") { log + line + ['\n'] } else { log + ['\n'] + line + ['\n'] }
+  claim identical(
+    after_lines(start, lines_of(longer), today),
+    then_line(after_lines(start, lines_of(log), today), line, today),
+  )
+
+  text = without_mark(log)
+  body = if log.ends_with("\n") { text[..text.size - 1] } else { text }
+  prove without_mark(longer) == body + ['\n'] + (line + ['\n'])
+  parts_join(body, '\n', [])
+  parts_join(line, '\n', [])
+  parts_join(body, '\n', line + ['\n'])
+  old_lines = body.parts('\n')
+  prove lines_of(longer) == old_lines + [line] + [""]
+  prove identical(after_lines(start, lines_of(log), today), after_lines(start, old_lines, today))
+  prove identical(
+    after_lines(start, lines_of(longer), today),
+    after_lines(start, old_lines + [line], today),
+  )
+}
+
+proof fn discard_is_replayed(
+  start: Archive,
+  lines: [[u8]],
+  line: [u8],
+  today: Date,
+  judged: Archive,
+  targets: [Target],
+) {
+  require is_from_a_log(start, today),
+    says_discarded(line, today, targets),
+    allows(judged, targets, today)
+  require after_lines(start, lines, today) is some(:read(found)) and has_same_records(judged, found)
+  claim if then_line(after_lines(start, lines, today), line, today) is some(outcome) {
+    outcome is :read(now) and is_discard_of(judged, targets, today, now)
+  }
+
+  if after_lines(start, lines, today) is some(:read(found)) {
+    prove every title: Text {
+      found.copies_without(targets, title) == judged.copies_without(targets, title)
+    }
+
+    prove allows(found, targets, today)
+  }
+}
