@@ -174,7 +174,7 @@ pub fn Lineage.record_failure(edit self, checked: Size) {
 
 pub fn Lineage.set_fate(edit self, at: Size, fate: Fate) {
   require at < @copies.size
-  require @copies[at].fate is :held or @copies[at].fate == fate
+  proved require @copies[at].fate is :held or @copies[at].fate == fate
 
   claim @copies.size == old @copies.size
   claim every other, replica in old @copies {

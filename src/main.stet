@@ -10,6 +10,9 @@ import ./health
 import ./policy { Policy }
 import ./report
 
+// Only a discard writes anything.
+claim never uses files except [files.read, discard]
+
 // Says how safely each title of an archive is held.
 data Options {
   policy: cli.File,  // the policy, in JSON
@@ -69,6 +72,7 @@ fn read_archive(options: Options, when: When) -> Archive {
 // the copy that the other is discarding.
 fn discard(options: Options, names: Targets, is_dry_run: Bool) -> Outcome {
   claim if is_dry_run { io.update never called }
+  claim never uses files except [files.read, io.update]
 
   targets = names.map(name => event_log.parse_target(name))
   policy = read_policy(options.policy)

@@ -296,8 +296,8 @@ fn History.expect_to_match(self, archive: Archive) {
   }
 }
 
-// Takes the steps, compares the archive with the model after each one, and returns the archive.
-pub fn archive_after(steps: [Step]) -> Archive {
+// Takes the steps, compares the archive with the model after each one, and then replays the log.
+fn trial_after(steps: [Step]) -> Trial {
   var trial = Trial { archive: fixtures.replayed(fixtures.opening) }
   for step in first_steps + steps {
     trial.take_step(step)
@@ -306,7 +306,15 @@ pub fn archive_after(steps: [Step]) -> Archive {
 
   archive = trial.current()
   expect event_log.replay(archive.policy, trial.log, archive.today) == archive
-  archive
+  trial
+}
+
+pub fn archive_after(steps: [Step]) -> Archive { trial_after(steps).current() }
+
+// The log of these steps, and the day that they end on.
+pub fn log_after(steps: [Step]) -> (Text, Date) {
+  trial = trial_after(steps)
+  (trial.log, trial.history.date())
 }
 
 test "standings, endangered titles, discards and breaches match the model" (steps: Steps) {

@@ -41,6 +41,14 @@ pub spec fn Rule.is_met_by(self, coverage: Coverage) -> Bool {
 // Returns none if the rule is met.
 pub fn Rule.shortfall(self, coverage: Coverage) -> Shortfall? {
   claim (result is none) == @is_met_by(coverage)
+  claim if result is some(lacking) {
+    coverage.media.size + lacking.copies == max(@copies, coverage.media.size)
+      and coverage.sites.size + lacking.sites == max(@sites, coverage.sites.size)
+      and every site: Text {
+        lacking.required_sites.has(site)
+          == (@required_sites.has(site) and not coverage.sites.has(site))
+      }
+  }
 
   copies = max(@copies - coverage.media.size, 0)
   sites = max(@sites - coverage.sites.size, 0)
