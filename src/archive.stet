@@ -341,7 +341,17 @@ fn Archive.record_discard(edit self, date: Date, targets: [Target]) {
 
   remaining = @titles_without(targets)
   shortfalls = @shortfalls(remaining, date)
-  for title, _ in shortfalls { @breaches.push(Breach { date, title }) }
+  prove every title: Text {
+    shortfalls.has(title) == before.would_be_short(targets, title, date)
+  }
+
+  added = shortfalls.keys().map(title => Breach { date, title })
+  prove added.all_distinct(breach => breach.title)
+  prove every title: Text {
+    shortfalls.has(title) == any breach in added { breach.title == title }
+  }
+
+  @breaches.append(added)
   replace_titles(edit @titles, remaining)
 }
 
@@ -366,6 +376,7 @@ fn Archive.titles_without(self, targets: [Target]) -> Map<Text, Title> {
         and identical(title.rule, was.rule)
         and title.class == was.class
         and title.lineage.copies == @copies_without(targets, name)
+        and keeps_history(was.lineage.copies, title.lineage.copies)
     }
   }
 
@@ -514,13 +525,7 @@ fn Archive.find_all_held(self, targets: [Target]) -> List<CopyId> {
   }
 
   var ids = List<CopyId>()
-  for done, target in targets {
-    invariant every id: CopyId {
-      ids.has(id) == @is_named_by_any(targets[..done], id.title, id.at)
-    }
-
-    ids.append(@find_held(target))
-  }
+  for target in targets { ids.append(@find_held(target)) }
 
   ids
 }

@@ -1,4 +1,4 @@
-// The terms that the archive's claims are written in. None of this is ever run.
+// The terms that the archive's claims are written in. The program never runs this.
 part of archive
 
 // Every copy that a title has had.
@@ -80,7 +80,4 @@ pub spec fn Archive.would_be_short(self, targets: [Target], title: Str, day: Dat
 pub proof fn same_members_same_size(real: Set<Text>, model: SpecSet<Text>) {
   require every name: Text { real.has(name) == model.has(name) }
   claim real.size == model.size()
-
-  pigeonhole(real.keys(), name => name, model.keys())
-  pigeonhole(model.keys(), name => name, real.keys())
 }

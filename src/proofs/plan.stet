@@ -41,8 +41,6 @@ proof fn draft_has_source(draft: Draft, archive: Archive, name: Str) {
   claim draft.coverage.media.is_empty()
     or draft.plan.checks.size > 0
     or any replica in archive.copies(name) { replica.is_trusted(archive.today) }
-
-  if draft.coverage.media.keys().first() is some(medium) { prove draft.coverage.media.has(medium) }
 }
 
 proof fn draft_is_enough(draft: Draft, archive: Archive, name: Str) {

@@ -112,7 +112,6 @@ proof fn space_is_skipped(rest: [u8]) {
   claim ([' '] + rest).word_list() == rest.word_list()
 
   start = rest.word_start(0)
-  prove ([' '] + rest).word_start(0) == start + 1
   if start < rest.size {
     prove ([' '] + rest).word_end(start + 2) == rest.word_end(start + 1) + 1
   }

@@ -116,7 +116,6 @@ proof fn added_line_is_read_last(start: Archive, log: [u8], line: [u8], longer: 
   parts_join(line, '\n', [])
   parts_join(body, '\n', line + ['\n'])
   old_lines = body.parts('\n')
-  prove lines_of(longer) == old_lines + [line] + [""]
   prove identical(after_lines(start, lines_of(log), today), after_lines(start, old_lines, today))
   prove identical(
     after_lines(start, lines_of(longer), today),
