@@ -73,6 +73,23 @@ test "show lists a title's copies" with scenarios {
   })
 }
 
+test "show gives no site for a copy that is gone, and wants a suspect one checked now"
+    with scenarios {
+  stdout = """
+    coronation (master) lacks 3 copies, 2 sites, required site vault
+
+    copy           standing  site    check due  made from
+    coronation@T1  damaged   london  -          -
+    coronation@T3  lost      -       -          coronation@T1
+    coronation@N1  suspect   london  now        coronation@T1
+
+    """
+  with_tool(() => {
+    write_file("log.txt", concat([example_log, "2027-01-01 lost T3"]))
+    expect tool("show coronation") == CommandResult { exit_code: 1, stdout }
+  })
+}
+
 test "--on looks ahead to when trust will lapse" with scenarios {
   with_tool(() => {
     expect tool("show great-storm --on 2028-10-11").exit_code == 0
@@ -143,6 +160,16 @@ test "a discard doesn't create a missing log" with scenarios {
   with_tool(() => {
     expect run_command("-p policy.json -l x discard T1") == error(`"x": no such file or folder`)
     expect read_file("x") is none
+  })
+}
+
+test "a discard doesn't rewrite a log that isn't UTF-8" with scenarios {
+  var log = concat([example_log, "# caf"])
+  log.push(0xe9)
+  with_tool(() => {
+    write_file("log.txt", log)
+    expect tool("discard great-storm@T1").exit_code == 2
+    expect scenarios.read_file_bytes("log.txt") == log
   })
 }
 
