@@ -15,13 +15,14 @@
 
 ## Rules that must always hold
 1. A discard is never allowed if it leaves a title with fewer trusted copies, or in fewer places,
-   than the policy asks. A refused discard changes nothing.
+   than the policy asks. A refused discard changes nothing. An allowed one takes just the copies
+   that it names, and so does its line when the log is replayed.
 2. Two copies on one tape count as one.
 3. A copy made since its damaged source last passed a check stays suspect until it passes its own.
    So does a copy of that copy.
 4. A copy that is overdue, suspect, damaged, lost or discarded is never counted, and copying it
-   doesn't produce one that is.
-5. Every title that falls short is listed, and never below one that has more trusted copies.
+   doesn't produce one that is. A lost or discarded copy stays gone.
+5. Every title that falls short is listed once, and never below one that has more trusted copies.
 6. If the listed checks pass and the listed copies are made, the title meets the policy.
 
 ## Other rules
@@ -41,5 +42,6 @@
 - A plan prefers checks to new copies and lapsed copies to suspect ones, and supposes that its checks
   pass. It lists only what the policy needs, so a surplus copy that has lapsed appears only in `show`.
   Where it needs a further site, it takes the first in the policy that isn't covered.
-- A past breach is judged by today's policy, and doesn't affect the exit code.
+- A logged discard is judged by today's policy, on the copies that were trusted on its own date. A
+  breach doesn't affect the exit code.
 - Names are case-sensitive. Those of titles and media have no space, `@`, colon or control character.

@@ -82,23 +82,45 @@ Every module in src/ but main.stet is free of files and clocks. From a module be
 
 ## What's proved
 
-- When `Archive.discard` allows a discard, every title that it changes still has the trusted copies
-  and sites that its rule asks for. When it refuses, nothing changes. Nor does a rejected event
-  change anything.
-- A medium counts once for a title if it holds a trusted copy, and otherwise not at all. A copy that
-  is overdue, suspect, damaged, lost or discarded isn't trusted.
-- A failure makes suspect exactly the unchecked copies made since the damaged one last passed, and
-  the unchecked copies of those. Only its own check clears such a copy.
-- A new copy isn't trusted if its source is suspect or damaged, or beyond its source's due date.
-- The ranking has exactly the titles that fall short, with the fewest trusted copies first.
+- **Discards.** `Archive.discard` rejects a past date, or a target that the archive doesn't hold.
+  Otherwise it refuses just when a title that loses a copy would lack the trusted copies or sites
+  that its class asks for, and names just those titles. If it's allowed, the named copies go and no
+  other copy changes. If it isn't, nothing changes.
+- **A discard's line.** The log that `event_log.with_discard` returns begins with the old one.
+  Replayed that day, it's accepted, and has the same copies with just the named ones discarded, and
+  no new breach.
+- **Events.** `Archive.record` accepts just the events that are possible, and a rejected one changes
+  nothing. Each reaches just the copies that it names, apart from the doubt that a failure casts. A
+  check gives the due date of its medium's kind, and a migration puts one copy of each held copy on
+  the new medium. A logged discard is a breach just for the titles that it left short on its own
+  date. [src/event_spec.stet](src/event_spec.stet) has the exact rules.
+- **Counting.** A medium counts once for a title if it holds a trusted copy, and otherwise not at
+  all. A copy that is overdue, suspect, damaged, lost or discarded isn't trusted, and copying it
+  doesn't make one that is. Only its own check restores trust, and a lost or discarded copy stays gone.
+- **Doubt.** A failure makes suspect exactly the unchecked copies made since the damaged one last
+  passed, and the unchecked copies of those.
+- **The ranking** has exactly the titles that fall short, once each, with the fewest trusted copies
+  first.
+- **Plans.** If a title's planned checks pass and its new copies are made, all on the plan's day,
+  each step is accepted and the title meets the policy. That supposes that each new copy has a medium
+  of its own, at the planned site, that the plan doesn't already count on, and that no check would be
+  due after the year 9999. An outside source is asked for only if every copy is damaged or gone.
 
-These proofs start from a copy that has been identified and a due date that has been worked out. The
-rest is only tested:
+The proofs are about calls that finish, so they don't rule out a panic or running out of memory.
+Apart from a discard's line, they start from a policy and events that have been read, and stop
+before anything is printed or saved. The compiler checks that only `discard` writes a file, and
+it's proved that a dry run doesn't. The rest is only tested:
 
-- Which copies an event touches, due dates, and that a spare copy's discard is allowed and takes
-  effect. These are compared with a slow model, on generated histories.
-- That carrying out a plan meets the policy, on the same histories.
-- Reading the files, ties in the ranking, and the printed text.
-- That the log survives a crash during a discard, and that two discards at once take turns.
+- That a log's text is read as the events that it means. Generated histories go both through the
+  library and through the text, and are compared with a slow model.
+- That the printed plan says what was planned. Its text is carried out on those histories, under
+  generated rules.
+- That a plan has no step to spare, and which checks it prefers.
+- Reading the policy, ties and the count of unproven copies in the ranking, the rest of the printed
+  text, and the exit codes.
+- That the command asks about the right copies on the right day, and saves the log if that's allowed.
+  Also that the log survives a crash during a discard, and that two discards at once take turns.
+
+That the policy lists enough sites for its classes is checked at run time, as it's read.
 
 A million titles with three copies each take about 2 seconds and 850 MB.
