@@ -54,6 +54,17 @@ test "a lost medium casts no doubt, unless a failure is reported for it later" {
   expect standings("{events}; failed moon@A") == [:lost, :suspect]
 }
 
+test "a medium's failure casts doubt even if the copy was discarded or lost first" {
+  going = each("discarded moon@A", "discarded A", "lost A")
+  events = "ingested moon to A; ingested storm to A; migrated A to B; {going}; failed A"
+  expect standings(events)[1] == :suspect
+}
+
+test "a medium's failure doesn't reach a copy that was gone when the medium last passed" {
+  events = "ingested moon to A; migrated A to B; discarded A; ingested storm to A; passed A"
+  expect standings("{events}; failed A") == [:discarded, :trusted]
+}
+
 test "a lost medium can't be used" {
   events = "ingested moon to A; copied moon@A to B; lost A"
   event = each("passed moon@A", "moved A to vault", "copied moon@B to A", "lost A")
