@@ -62,6 +62,7 @@ data History {
   moves: List<(Tape, Site)> = [],
   lost: List<Tape> = [],
   discarded: List<Int> = [],
+  outlived: List<Int> = [],  // copies whose tape passed a check after they were gone
   breaches: List<Breach> = [],
 }
 
@@ -77,6 +78,11 @@ fn History.is_held(self, id: Int) -> Bool {
 
 fn History.held_on(self, tape: Tape) -> List<Int> {
   @ids().filter(id => @made[id].tape == tape and @is_held(id))
+}
+
+// The copies that a tape has held at any time since it last passed as a whole.
+fn History.recently_on(self, tape: Tape) -> List<Int> {
+  @ids().filter(id => @made[id].tape == tape and not @outlived.has(id))
 }
 
 fn History.was_damaged(self, id: Int, tick: Int) -> Bool {
@@ -229,10 +235,15 @@ fn Trial.take_step(edit self, step: Step) {
       }
     }
     :check_tape(tape, passes) => {
-      held = past.held_on(tape)
-      if not @offer(check_event(:all_on(tape.label), passes), not held.is_empty()) { return }
-      for id in held {
+      recent = past.recently_on(tape)
+      reached = if passes { past.held_on(tape) } else { recent }
+      if not @offer(check_event(:all_on(tape.label), passes), not reached.is_empty()) { return }
+      for id in reached {
         if not past.was_damaged(id, past.tick) { @history.add_check(id, passes) }
+      }
+
+      if passes {
+        @history.outlived.extend(recent.filter(id => not past.is_held(id)))
       }
     }
     :move(tape, site) => if @offer(:moved(tape.label, site.name), not past.lost.has(tape)) {
@@ -319,6 +330,31 @@ pub fn log_after(steps: [Step]) -> (Text, Date) {
 
 test "standings, endangered titles, discards and breaches match the model" (steps: Steps) {
   _ = archive_after(steps)
+}
+
+// Every copy's condition, if this tape is now found damaged.
+fn conditions_after_failure(take archive: Archive, tape: Tape) -> List<lineage.Condition> {
+  archive.record(archive.today, :failed(:all_on(tape.label)))
+  archive.titles.values().flat_map(title => title.lineage.copies.map(replica => replica.condition))
+}
+
+// This doesn't ask the model, so it holds even where the model shares a mistake with the code.
+test "getting rid of copies first never hides the doubt that a tape's failure casts" (
+  steps: Steps,
+) {
+  trial = trial_after(steps)
+  archive = trial.current()
+  for tape in Tape.all {
+    held = trial.history.held_on(tape)
+    if held.is_empty() { continue }
+    var ways: List<Event> = [:lost(tape.label), :discarded([:all_on(tape.label)])]
+    for id in held { ways.push(:discarded([:one(trial.history.name(id))])) }
+    for way in ways {
+      var without = copy archive
+      without.record(archive.today, way)
+      expect conditions_after_failure(without, tape) == conditions_after_failure(archive, tape)
+    }
+  }
 }
 
 test "a step goes by its own date, on either side of each due date" {
