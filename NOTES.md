@@ -10,6 +10,11 @@
   exception, and it may be all that's left to restore from.
 - **Can a damaged copy recover?** Here it can, by passing a later check that names it, since the
   drive may have been at fault. The copies that it put in doubt still need their own checks.
+- **Does a medium's failure count against copies that were discarded from it?** Here it does, unless
+  the medium has passed since. So a staging disk that fails puts in doubt every unchecked copy made
+  from it since it last passed. To blame only some copies, log `failed TITLE@MEDIUM` for each.
+- **May a medium that failed be written to again?** Here it may, and a new copy on it counts at once,
+  even toward a discard. The alternative is to keep such a copy suspect until it passes.
 - **What is a location rule?** Here it's a least number of different sites, and a list of sites that
   must each hold a copy. Check intervals go by the kind of medium.
 
@@ -19,7 +24,7 @@
    that it names, and so does its line when the log is replayed.
 2. Two copies on one tape count as one.
 3. A copy made since its damaged source last passed a check stays suspect until it passes its own.
-   So does a copy of that copy.
+   So does a copy of that copy. Discarding or losing the source first doesn't hide that.
 4. A copy that is overdue, suspect, damaged, lost or discarded is never counted, and copying it
    doesn't produce one that is. A lost or discarded copy stays gone.
 5. Every title that falls short is listed once, and never below one that has more trusted copies.
@@ -29,14 +34,14 @@
 - A copy is trusted through the day that its check is due. Events of one day go by their order in
   the log.
 - A bad line rejects the whole log. That includes one that is out of order, is dated after the day of
-  the report, or checks, migrates or discards a medium that holds nothing.
+  the report, passes, migrates or discards a medium that holds nothing, or fails one that never did.
 - Today is the machine's local date. The `discard` command always goes by it.
 - Copies that are discarded in one call are judged together, and all of them go or none does.
-- `passed MEDIUM` leaves a damaged copy damaged. `failed MEDIUM` damages the copies that it holds,
-  and doesn't stop it from being written to again.
+- `passed MEDIUM` leaves a damaged copy damaged. `failed MEDIUM` damages every copy that it has held
+  since its last `passed MEDIUM`, even one that is gone.
 - Doubt stops at a copy that has passed its own check, and never reaches a source or a sibling.
 - Losing a medium is final, and casts no doubt. A failure may still be logged for a lost or discarded
-  copy, and does cast doubt.
+  copy or medium, and does cast doubt.
 - Ties in the ranking go to the title with fewer unproven copies, then to the one that lacks more,
   and then by name.
 - A plan prefers checks to new copies and lapsed copies to suspect ones, and supposes that its checks

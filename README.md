@@ -90,15 +90,16 @@ Every module in src/ but main.stet is free of files and clocks. From a module be
   Replayed that day, it's accepted, and has the same copies with just the named ones discarded, and
   no new breach.
 - **Events.** `Archive.record` accepts just the events that are possible, and a rejected one changes
-  nothing. Each reaches just the copies that it names, apart from the doubt that a failure casts. A
+  nothing. Each but a failure reaches just the copies that it names. A
   check gives the due date of its medium's kind, and a migration puts one copy of each held copy on
   the new medium. A logged discard is a breach just for the titles that it left short on its own
   date. [src/event_spec.stet](src/event_spec.stet) has the exact rules.
 - **Counting.** A medium counts once for a title if it holds a trusted copy, and otherwise not at
   all. A copy that is overdue, suspect, damaged, lost or discarded isn't trusted, and copying it
   doesn't make one that is. Only its own check restores trust, and a lost or discarded copy stays gone.
-- **Doubt.** A failure makes suspect exactly the unchecked copies made since the damaged one last
-  passed, and the unchecked copies of those.
+- **Doubt.** A failure damages just the copy that it names, or every copy that the named medium has
+  held since it last passed as a whole, even one that is gone. It makes suspect exactly the unchecked
+  copies made from a damaged one since that last passed, and the unchecked copies of those.
 - **The ranking** has exactly the titles that fall short, once each, with the fewest trusted copies
   first.
 - **Plans.** If a title's planned checks pass and its new copies are made, all on the plan's day,

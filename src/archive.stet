@@ -13,7 +13,8 @@ pub data Medium {
   site: Text,
   check_every: Days,
   is_lost: Bool = false,
-  titles: Set<Text> = Set(),  // every title that was ever written to it
+  titles: Set<Text> = Set(),    // every title that was ever written to it
+  departed: List<CopyId> = [],  // the copies discarded or lost since it last passed as a whole
 }
 
 pub type Archive {
@@ -47,7 +48,10 @@ pub data Breach { date: Date, title: Text }
 pub data Refused { shortfalls: Map<Text, Shortfall> }
 
 // A copy's title, and its index in that title's lineage.
-data CopyId { title: Text, at: Size }
+pub data CopyId { title: Text, at: Size }
+
+// The copies that a discard would take, and their titles as it would leave them.
+data Removal { ids: List<CopyId>, remaining: Map<Text, Title> }
 
 pub fn Archive.new(take policy: Policy) -> Archive { Archive { policy } }
 
@@ -77,6 +81,7 @@ pub fn Archive.record(edit self, date: Date, event: Event) {
     }
   }
 
+  claim if succeeds { before.adds_departures(passed_medium(event), self) }
   claim identical(@policy, before.policy)
   claim if succeeds and event is :discarded(targets) {
     before.adds_breaches(date, targets, @breaches)
@@ -134,22 +139,21 @@ pub fn Archive.discard(edit self, date: Date, targets: [Target]) {
   }
 
   claim identical(@policy, before.policy) and @breaches == before.breaches
+  claim if succeeds { @today == date and date >= old @today }
+  claim @has_media_of(before) and before.adds_departures(none, self)
 
   // No title disappears, and any that has changed still meets its rule on that day.
-  claim if succeeds {
-    @today == date and date >= old @today and identical(@media, old @media)
-  }
-
   claim every name, was in old @titles {
     @titles.get(name) is some(title)
-      and (identical(title, was) or is_safe(was.rule, title.lineage.copies, @media, date))
+      and (identical(title, was) or is_safe(was.rule, title.lineage.copies, before.media, date))
   }
 
   @check_order(date)
-  remaining = @titles_without(targets)
+  Removal { ids, remaining } = @removal_of(targets)
   shortfalls = @shortfalls(remaining, date)
   if not shortfalls.is_empty() { fail Refused { shortfalls } }
   replace_titles(edit @titles, remaining)
+  @note_departures(ids)
   @today = date
 }
 
@@ -252,19 +256,19 @@ fn Archive.record_pass(edit self, date: Date, target: Target) {
     if target is :all_on(_) and lineage.copies[id.at].condition is :damaged { continue }
     lineage.record_pass(id.at, due)
   }
+
+  if target is :all_on(medium) { @media[medium].departed.clear() }
 }
 
 fn Archive.record_failure(edit self, target: Target) {
   spec before = old self
-  claim succeeds == any title: Text { before.is_touched([target], title) }
+  claim succeeds == any id: CopyId { before.is_blamed(target, id.title, id.at) }
   claim if succeeds { @has_titles_of(before) } else { identical(self, before) }
   claim if succeeds {
     every title: Text { before.is_after_failure(target, title, @copies(title)) }
   }
 
-  // Damage may come to light after a copy is gone, and it still matters to the copies made from it.
-  failed: List<CopyId> = if target is :one(name) { [@find(name)] } else { @find_held(target) }
-  prove before.lists(failed, target)
+  failed = @find_blamed(target)
   for done, id in failed {
     invariant every title: Text {
       now = @copies(title)
@@ -326,6 +330,25 @@ fn Archive.lose(edit self, medium: Str) {
   }
 
   @media[medium].is_lost = true
+  @note_departures(held)
+}
+
+// Tells their media that these copies have just been discarded or lost.
+fn Archive.note_departures(edit self, ids: [CopyId]) {
+  spec before = old self
+  claim identical(self, Archive { ..before, media: @media }) and @has_media_of(before)
+  claim every name: Text {
+    every id: CopyId {
+      @has_departed(name, id)
+        == (before.has_departed(name, id)
+          or (ids.has(id) and before.copies(id.title).get(id.at)?.medium == name))
+    }
+  }
+
+  for id in ids {
+    edit medium = @media[@titles[id.title].lineage.copies[id.at].medium]
+    medium.departed.push(id)
+  }
 }
 
 // The copies are gone whether or not that was allowed, and counting them would hide the loss.
@@ -339,7 +362,7 @@ fn Archive.record_discard(edit self, date: Date, targets: [Target]) {
 
   claim if succeeds { before.adds_breaches(date, targets, @breaches) }
 
-  remaining = @titles_without(targets)
+  Removal { ids, remaining } = @removal_of(targets)
   shortfalls = @shortfalls(remaining, date)
   prove every title: Text {
     shortfalls.has(title) == before.would_be_short(targets, title, date)
@@ -353,6 +376,7 @@ fn Archive.record_discard(edit self, date: Date, targets: [Target]) {
 
   @breaches.append(added)
   replace_titles(edit @titles, remaining)
+  @note_departures(ids)
 }
 
 fn replace_titles(edit titles: Map<Text, Title>, changed: Map<Text, Title>) {
@@ -363,15 +387,24 @@ fn replace_titles(edit titles: Map<Text, Title>, changed: Map<Text, Title>) {
   for name, title in changed { titles[name] = title }
 }
 
-// The titles that a discard would touch, as it would leave them.
-fn Archive.titles_without(self, targets: [Target]) -> Map<Text, Title> {
+fn Archive.removal_of(self, targets: [Target]) -> Removal {
   claim succeeds == every target in targets { @holds(target) }
   claim if succeeds {
-    every name: Text { result.has(name) == @is_touched(targets, name) }
+    every id: CopyId {
+      result.ids.has(id) == @is_named_by_any(targets, id.title, id.at)
+    }
   }
 
   claim if succeeds {
-    every name, title in result {
+    every id in result.ids { @copies(id.title).get(id.at)?.fate == :held }
+  }
+
+  claim if succeeds {
+    every name: Text { result.remaining.has(name) == @is_touched(targets, name) }
+  }
+
+  claim if succeeds {
+    every name, title in result.remaining {
       @titles.get(name) is some(was)
         and identical(title.rule, was.rule)
         and title.class == was.class
@@ -406,7 +439,7 @@ fn Archive.titles_without(self, targets: [Target]) -> Map<Text, Title> {
     title.lineage.set_fate(id.at, :discarded)
   }
 
-  remaining
+  Removal { ids, remaining }
 }
 
 fn Archive.shortfalls(self, titles: Map<Text, Title>, date: Date) -> Map<Text, Shortfall> {
@@ -510,6 +543,26 @@ fn Archive.find_held(self, target: Target) -> List<CopyId> {
       held = @held_on(medium)
       if held.is_empty() { fail Problem.medium_is_empty(medium) }
       held
+    }
+  }
+}
+
+// The copies that are damaged if this target fails a check. Damage may come to light after a copy
+// is gone, and it still matters to the copies made from it.
+fn Archive.find_blamed(self, target: Target) -> List<CopyId> {
+  claim succeeds == any id: CopyId { @is_blamed(target, id.title, id.at) }
+  claim if succeeds {
+    every id: CopyId { result.has(id) == @is_blamed(target, id.title, id.at) }
+  }
+
+  match target {
+    :one(name) => [@find(name)]
+    :all_on(name) => {
+      medium = @media.get(name) else fail Problem.unknown(:medium, name)
+      blamed = if medium.is_lost { copy medium.departed } else { @held_on(name) + medium.departed }
+      if blamed.is_empty() { fail Problem.medium_is_empty(name) }
+      prove @is_blamed(target, blamed[0].title, blamed[0].at)
+      blamed
     }
   }
 }

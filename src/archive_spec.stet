@@ -17,6 +17,18 @@ pub spec fn Archive.holds(self, target: Target) -> Bool {
   }
 }
 
+// Whether this copy was discarded from a medium, or lost with it, since that last passed a check.
+pub spec fn Archive.has_departed(self, medium: Str, id: CopyId) -> Bool {
+  @media.get(medium) is some(found) and found.departed.has(id)
+}
+
+// Whether this copy is damaged if the target fails a check. A medium may have gone bad at any time
+// since it last passed, so its failure reaches every copy that it has held since then.
+pub spec fn Archive.is_blamed(self, target: Target, title: Str, at: Size) -> Bool {
+  @is_named(target, title, at)
+    or (target is :all_on(medium) and @has_departed(medium, CopyId { title, at }))
+}
+
 pub spec fn Archive.is_named_by_any(self, targets: [Target], title: Str, at: Int) -> Bool {
   any target in targets { @is_named(target, title, at) }
 }

@@ -10,7 +10,7 @@ pub spec fn Archive.accepts(self, date: Date, event: Event) -> Bool {
     :ingested(title, medium) => @titles.has(title) and @due(medium, date) is not none
     :copied(source, to) => @holds(:one(source)) and @due(to, date) is not none
     :passed(target) => @holds(target) and @due(target.medium(), date) is not none
-    :failed(target) => any title: Text { @is_touched([target], title) }
+    :failed(target) => any id: CopyId { @is_blamed(target, id.title, id.at) }
     :moved(medium, site) => @has_medium(medium) and @policy.sites.has(site)
     :migrated(from, to) => from != to and @holds(:all_on(from)) and @due(to, date) is not none
     :lost(medium) => @has_medium(medium)
@@ -95,11 +95,11 @@ pub spec fn Archive.is_after_pass(
   }
 }
 
-// The named copies are damaged, and those that may share their damage are suspect.
+// The blamed copies are damaged, and those that may share their damage are suspect.
 pub spec fn Archive.is_after_failure(self, target: Target, title: Str, now: [Replica]) -> Bool {
   was = @copies(title)
   now.size == was.size and every at, replica in was {
-    now[at] == after_failure(replica, @is_named(target, title, at), inherits_doubt(now, at))
+    now[at] == after_failure(replica, @is_blamed(target, title, at), inherits_doubt(now, at))
   }
 }
 
@@ -132,6 +132,31 @@ pub spec fn Archive.class_after(self, event: Event, title: Str) -> Text? {
 
 spec fn Archive.has_titles_of(self, other: Archive) -> Bool {
   every name: Text { @titles.get(name)?.class == other.titles.get(name)?.class }
+}
+
+// Whether the same media are at the same sites, with the same intervals and the same ones lost.
+pub spec fn Archive.has_media_of(self, other: Archive) -> Bool {
+  every name: Text {
+    @media.get(name)?.site == other.media.get(name)?.site
+      and @media.get(name)?.check_every == other.media.get(name)?.check_every
+      and @media.get(name)?.is_lost == other.media.get(name)?.is_lost
+  }
+}
+
+// Whether each medium remembers the copies that have left it, and forgets them only if it `passed`.
+pub spec fn Archive.adds_departures(self, passed: Str?, after: Archive) -> Bool {
+  every name: Text {
+    every id: CopyId {
+      has_just_left = @is_named(:all_on(name), id.title, id.at)
+        and not after.is_named(:all_on(name), id.title, id.at)
+      after.has_departed(name, id)
+        == (has_just_left or (@has_departed(name, id) and passed != name))
+    }
+  }
+}
+
+pub spec fn passed_medium(event: Event) -> Str? {
+  if event is :passed(:all_on(medium)) { medium } else { none }
 }
 
 // Whether `now` is this medium after the event. Only a move changes its site, only a loss loses it,
