@@ -36,6 +36,10 @@ pub type Archive {
         and not (medium.is_lost and replica.fate is :held)
     }
   }
+  // It lists no others, so that using a medium doesn't get slower with each title that has left it.
+  claim every name, medium in @media {
+    every title in medium.titles { has_copy_on(@copies(title), name) }
+  }
   // Whatever is recorded or asked, a lost or discarded copy stays gone.
   claim every method {
     every title: Text { keeps_history((old self).copies(title), @copies(title)) }
