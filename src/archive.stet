@@ -3,7 +3,7 @@ part archive_spec, event_spec
 
 import time { Date }
 import ./events { CopyName, Event, Problem, Target }
-import ./lineage { Lineage, Replica, inherits_doubt, keeps_history }
+import ./lineage { Fate, Lineage, Replica, has_copy_on, inherits_doubt, keeps_history }
 import ./policy { Coverage, Days, Policy, Rule, Shortfall }
 
 pub data Title { class: Text, rule: Rule, lineage: Lineage }
@@ -13,7 +13,7 @@ pub data Medium {
   site: Text,
   check_every: Days,
   is_lost: Bool = false,
-  titles: Set<Text> = Set(),    // every title that was ever written to it
+  titles: Set<Text> = Set(),    // the titles that it holds a copy of
   departed: List<CopyId> = [],  // the copies discarded or lost since it last passed as a whole
 }
 
@@ -32,13 +32,14 @@ pub type Archive {
   claim every name, title in @titles {
     every replica in title.lineage.copies {
       @media.get(replica.medium) is some(medium)
-        and medium.titles.has(name)
-        and not (medium.is_lost and replica.fate is :held)
+        and if replica.fate is :held { medium.titles.has(name) and not medium.is_lost }
     }
   }
   // It lists no others, so that using a medium doesn't get slower with each title that has left it.
   claim every name, medium in @media {
-    every title in medium.titles { has_copy_on(@copies(title), name) }
+    every title in medium.titles {
+      @titles.get(title) is some(found) and has_copy_on(found.lineage.copies, name)
+    }
   }
   // Whatever is recorded or asked, a lost or discarded copy stays gone.
   claim every method {
@@ -156,8 +157,7 @@ pub fn Archive.discard(edit self, date: Date, targets: [Target]) {
   Removal { ids, remaining } = @removal_of(targets)
   shortfalls = @shortfalls(remaining, date)
   if not shortfalls.is_empty() { fail Refused { shortfalls } }
-  replace_titles(edit @titles, remaining)
-  @note_departures(ids)
+  @remove_copies(ids, :discarded)
   @today = date
 }
 
@@ -193,6 +193,7 @@ fn Archive.duplicate(edit self, date: Date, sources: Target, to: Str) {
   spec before = old self
   claim succeeds == (before.holds(sources) and before.due(to, date) is not none)
   claim if succeeds { @has_titles_of(before) } else { identical(self, before) }
+  claim if succeeds { before.adds_departures(none, self) }
   claim if succeeds and before.due(to, date) is some(day) {
     every title: Text {
       before.is_after_copying(sources, to, day, title, @copies(title))
@@ -235,6 +236,7 @@ fn Archive.record_pass(edit self, date: Date, target: Target) {
   spec before = old self
   claim succeeds == (before.holds(target) and before.due(target.medium(), date) is not none)
   claim if succeeds { @has_titles_of(before) } else { identical(self, before) }
+  claim if succeeds { before.adds_departures(passed_medium(:passed(target)), self) }
   claim if succeeds and before.due(target.medium(), date) is some(day) {
     every title: Text { before.is_after_pass(target, day, title, @copies(title)) }
   }
@@ -268,6 +270,7 @@ fn Archive.record_failure(edit self, target: Target) {
   spec before = old self
   claim succeeds == any id: CopyId { before.is_blamed(target, id.title, id.at) }
   claim if succeeds { @has_titles_of(before) } else { identical(self, before) }
+  claim if succeeds { before.adds_departures(none, self) }
   claim if succeeds {
     every title: Text { before.is_after_failure(target, title, @copies(title)) }
   }
@@ -304,55 +307,52 @@ fn Archive.lose(edit self, medium: Str) {
   spec before = old self
   claim succeeds == before.has_medium(medium)
   claim if succeeds { @has_titles_of(before) } else { identical(self, before) }
+  claim if succeeds { before.adds_departures(none, self) }
   claim if succeeds {
     every title: Text { before.is_after_loss(medium, title, @copies(title)) }
   }
 
-  held = @held_on(medium)
-  for done, id in held {
-    invariant every title: Text {
-      @copies(title).size == before.copies(title).size
-        and every at, replica in before.copies(title) {
-          @copies(title)[at]
-            == if held[..done].has(CopyId { title, at }) {
-              Replica { ..replica, fate: :lost }
-            } else {
-              replica
-            }
-        }
-    }
-
-    @titles[id.title].lineage.set_fate(id.at, :lost)
-  }
-
-  prove every name, title in @titles {
-    every replica in title.lineage.copies {
-      not (replica.medium == medium and replica.fate is :held)
-    }
-  } by {
-    prove before.is_after_loss(medium, name, @copies(name))
-  }
-
+  @remove_copies(@held_on(medium), :lost)
   @media[medium].is_lost = true
-  @note_departures(held)
 }
 
-// Tells their media that these copies have just been discarded or lost.
-fn Archive.note_departures(edit self, ids: [CopyId]) {
-  spec before = old self
-  claim identical(self, Archive { ..before, media: @media }) and @has_media_of(before)
-  claim every name: Text {
-    every id: CopyId {
-      @has_departed(name, id)
-        == (before.has_departed(name, id)
-          or (ids.has(id) and before.copies(id.title).get(id.at)?.medium == name))
-    }
-  }
+// Every copy that is lost or discarded goes through here, so that its medium hears of it too.
+fn Archive.remove_copies(edit self, ids: [CopyId], fate: Fate) {
+  proved require fate != :held
+  proved require every id in ids { @copies(id.title).get(id.at)?.fate == :held }
 
-  for id in ids {
-    edit medium = @media[@titles[id.title].lineage.copies[id.at].medium]
+  spec before = old self
+  claim before.is_after_removing(ids, fate, self)
+
+  for done, id in ids {
+    invariant before.is_after_removing(ids[..done], fate, self)
+
+    edit lineage = @titles[id.title].lineage
+    lineage.set_fate(id.at, fate)
+    name = lineage.copies[id.at].medium
+    edit medium = @media[name]
     medium.departed.push(id)
+    if not lineage.is_on(name) { medium.titles.swap_remove(id.title) }
   }
+}
+
+// Whether just these copies have met that fate, and their media remember them.
+spec fn Archive.is_after_removing(self, ids: [CopyId], fate: Fate, after: Archive) -> Bool {
+  after.has_titles_of(self)
+    and after.has_media_of(self)
+    and (every title: Text {
+      after.copies(title).size == @copies(title).size and every at, replica in @copies(title) {
+        after.copies(title)[at]
+          == if ids.has(CopyId { title, at }) { Replica { ..replica, fate } } else { replica }
+      }
+    })
+    and every name: Text {
+      every id: CopyId {
+        after.has_departed(name, id)
+          == (@has_departed(name, id)
+            or (ids.has(id) and @copies(id.title).get(id.at)?.medium == name))
+      }
+    }
 }
 
 // The copies are gone whether or not that was allowed, and counting them would hide the loss.
@@ -360,6 +360,7 @@ fn Archive.record_discard(edit self, date: Date, targets: [Target]) {
   spec before = old self
   claim succeeds == every target in targets { before.holds(target) }
   claim if succeeds { @has_titles_of(before) } else { identical(self, before) }
+  claim if succeeds { before.adds_departures(none, self) }
   claim if succeeds {
     every title: Text { @copies(title) == before.copies_without(targets, title) }
   }
@@ -379,16 +380,7 @@ fn Archive.record_discard(edit self, date: Date, targets: [Target]) {
   }
 
   @breaches.append(added)
-  replace_titles(edit @titles, remaining)
-  @note_departures(ids)
-}
-
-fn replace_titles(edit titles: Map<Text, Title>, changed: Map<Text, Title>) {
-  claim every name: Text {
-    identical(titles.get(name), changed.get(name) else (old titles).get(name))
-  }
-
-  for name, title in changed { titles[name] = title }
+  @remove_copies(ids, :discarded)
 }
 
 fn Archive.removal_of(self, targets: [Target]) -> Removal {

@@ -17,10 +17,6 @@ pub spec fn Archive.holds(self, target: Target) -> Bool {
   }
 }
 
-pub spec fn has_copy_on(copies: [Replica], medium: Str) -> Bool {
-  any replica in copies { replica.medium == medium and replica.fate is :held }
-}
-
 // Whether this copy was discarded from a medium, or lost with it, since that last passed a check.
 pub spec fn Archive.has_departed(self, medium: Str, id: CopyId) -> Bool {
   @media.get(medium) is some(found) and found.departed.has(id)

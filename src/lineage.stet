@@ -78,11 +78,26 @@ pub spec fn inherits_doubt(copies: [Replica], at: Int) -> Bool {
     and not (source.copies_at_last_pass is some(count) and at < count)
 }
 
+// Whether this medium still holds one of these copies.
+pub spec fn has_copy_on(copies: [Replica], medium: Str) -> Bool {
+  opaque
+  any replica in copies { replica.medium == medium and replica.fate is :held }
+}
+
 pub fn Lineage.new() -> Lineage { Lineage { copies: [] } }
+
+pub fn Lineage.is_on(self, medium: Str) -> Bool {
+  claim result == has_copy_on(@copies, medium)
+
+  @copies.any(replica => replica.fate is :held and replica.medium == medium)
+}
 
 // Adds a copy that came from outside the archive, and is `due` for its first check on that day.
 pub fn Lineage.ingest(edit self, medium: Str, due: Date) {
   claim @copies == old @copies + [Replica { medium, trusted_through: due }]
+  claim every name: Text {
+    has_copy_on(@copies, name) == (has_copy_on(old @copies, name) or name == medium)
+  }
 
   @copies.push(Replica { medium, trusted_through: due })
 }
@@ -109,6 +124,10 @@ pub fn Lineage.duplicate(edit self, from: Size, medium: Str, due: Date) {
     }
   }
 
+  claim every name: Text {
+    has_copy_on(@copies, name) == (has_copy_on(old @copies, name) or name == medium)
+  }
+
   source = @copies[from]
   condition: Condition = if source.condition is :sound { :sound } else { :suspect }
   trusted_through = min(due, source.trusted_through)
@@ -129,6 +148,7 @@ pub fn Lineage.record_pass(edit self, checked: Size, due: Date) {
 
   claim @copies.size == old @copies.size
   claim @copies[checked].is_renewal_of((old @copies)[checked], due, @copies.size)
+  claim every name: Text { has_copy_on(@copies, name) == has_copy_on(old @copies, name) }
 
   // One copy's check never clears another.
   claim every at, replica in old @copies { at == checked or @copies[at] == replica }
@@ -146,6 +166,7 @@ pub fn Lineage.record_failure(edit self, checked: Size) {
   require checked < @copies.size
 
   claim @copies.size == old @copies.size
+  claim every name: Text { has_copy_on(@copies, name) == has_copy_on(old @copies, name) }
   claim every at, replica in old @copies {
     @copies[at] == Replica {
       ..replica,
@@ -179,6 +200,10 @@ pub fn Lineage.set_fate(edit self, at: Size, fate: Fate) {
   claim @copies.size == old @copies.size
   claim every other, replica in old @copies {
     @copies[other] == if other == at { Replica { ..replica, fate } } else { replica }
+  }
+
+  claim every name: Text {
+    name == @copies[at].medium or has_copy_on(@copies, name) == has_copy_on(old @copies, name)
   }
 
   @copies[at].fate = fate
