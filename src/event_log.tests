@@ -17,6 +17,11 @@ test "comments, blank lines, CR LF and a byte-order mark are skipped" {
   expect replayed("").today == fixtures.today
 }
 
+test "a log whose lines end with CR alone isn't taken for one long comment" {
+  log = "# The log\n{log_of("ingested moon to A; failed A")}".replace("\n", "\r")
+  expect complaint(log) == "expected LF or CR LF at the end of a comment, and no other line break"
+}
+
 test "copies of one title on one medium are told apart by number" {
   twice = "ingested moon to A; copied moon@A to A"
   expect standings("{twice}; failed moon@A:2") == [:trusted, :damaged]
