@@ -22,6 +22,19 @@ test "a log whose lines end with CR alone isn't taken for one long comment" {
   expect complaint(log) == "expected LF or CR LF at the end of a comment, and no other line break"
 }
 
+test "whatever line break comes before a failure, it's read or the log is rejected" {
+  before = each("", "#", "# a note", "2025-01-01 passed A", "2025-01-01 passed A # a note ")
+  line_break = each("\n", "\r\n", "\n\r", "\r", "\u{b}", "\u{c}", "\u{85}", "\u{2028}", "\u{2029}")
+  ending = each("", "\n", "\r\n")
+  log = log_of("ingested moon to A") + "{before}{line_break}2025-01-02 failed A{ending}"
+  archive = replayed(log) catch BadLine(bad) {
+    expect bad.number == 11 and not line_break.has('\n')
+    return
+  }
+
+  expect archive.title("moon").lineage.copies[0].condition == :damaged
+}
+
 test "copies of one title on one medium are told apart by number" {
   twice = "ingested moon to A; copied moon@A to A"
   expect standings("{twice}; failed moon@A:2") == [:trusted, :damaged]
