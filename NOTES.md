@@ -35,6 +35,7 @@
   the log.
 - A bad line rejects the whole log. That includes one that is out of order, is dated after the day of
   the report, passes, migrates or discards a medium that holds nothing, or fails one that never did.
+- Lines end with LF or CR LF. A line with a comment is bad if any other line break is inside it.
 - Today is the machine's local date. The `discard` command always goes by it.
 - Copies that are discarded in one call are judged together, and all of them go or none does.
 - `passed MEDIUM` leaves a damaged copy damaged. `failed MEDIUM` damages every copy that it has held

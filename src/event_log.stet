@@ -2,6 +2,7 @@
 part proofs/reading_back, proofs/replaying
 
 import time { Date }
+import unicode
 import ./archive { Archive }
 import ./events { CopyName, Event, Target }
 import ./policy { Policy }
@@ -121,11 +122,21 @@ fn parse_line(line: Str) -> (Date, Event)? {
   }
 
   var words = line.words().list()
-  if words.find_where(word => word.starts_with("#")) is some(comment) { words.truncate(comment) }
+  if words.find_where(word => word.starts_with("#")) is some(comment) {
+    // What follows a line break looks like a line of its own, and mustn't be dropped unread.
+    if unicode.trim(line).chars.any(is_line_break) {
+      fail BadSyntax { expected: "LF or CR LF at the end of a comment, and no other line break" }
+    }
+
+    words.truncate(comment)
+  }
+
   first = try words.first()
   date = Date.parse(first) else fail BadSyntax { expected: "a date, such as 2027-01-31" }
   (date, parse_event(words[1..]))
 }
+
+fn is_line_break(c: Char) -> Bool { c is '\n'..='\r' | '\u{85}' | '\u{2028}' | '\u{2029}' }
 
 fn parse_event(words: [Str]) -> Event {
   claim if succeeds and every word in words { is_word(word) } { declares_a_good_name(result) }
