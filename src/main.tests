@@ -128,6 +128,14 @@ test "bad input exits with 2" with scenarios {
   })
 }
 
+test "a policy is refused if a log couldn't name one of its sites" with scenarios {
+  with_tool(() => {
+    write_file("policy.json", example_policy.utf8_lossy().replace(`"leeds"`, `"leeds", "New York"`))
+    expect tool(each("plan", "discard great-storm@T1"))
+      == error(`policy: a log can't name "New York": use one word that doesn't begin with #`)
+  })
+}
+
 test "a refused discard says why, and leaves the log alone" with scenarios {
   stdout = """
     Refused: 3 titles would fall short
