@@ -1,4 +1,5 @@
 // These tests run the real main on a simulated machine.
+import json
 import server/scenarios { CommandResult, read_file, run_command, write_file }
 
 const example_policy: [u8] = embed "../example/policy.json"
@@ -133,6 +134,27 @@ test "a policy is refused if a log couldn't name one of its sites" with scenario
     write_file("policy.json", example_policy.utf8_lossy().replace(`"leeds"`, `"leeds", "New York"`))
     expect tool(each("plan", "discard great-storm@T1"))
       == error(`policy: a log can't name "New York": use one word that doesn't begin with #`)
+  })
+}
+
+test "a policy is accepted just if a log can use each of its names" with scenarios {
+  role = each("SITE", "KIND", "CLASS")
+  names = ["x", "été", "bay#2", "a@b:c", "a\u{a0}b", "", "#2", "a b", " a", "a\t", "a #b", "a\nb"]
+  rules =
+    `{"sites": ["SITE"], "check_every_days": {"KIND": 9}, "classes": {"CLASS": {"copies": 1}}}`
+  log = "2027-01-08 medium A KIND at SITE\n2027-01-08 title t CLASS\n2027-01-08 ingested t to A\n"
+  with_tool(() => {
+    var accepted = List<Text>()
+    for name in names {
+      write_file("policy.json", rules.replace("\"{role}\"", json.encode(name)))
+      write_file("log.txt", "")
+      if tool("status").exit_code == 2 { continue }
+      accepted.push(name)
+      write_file("log.txt", log.replace(role, name))
+      expect tool("status") == CommandResult { stdout: "Endangered on 2027-01-08: 0 of 1 title\n" }
+    }
+
+    expect accepted == ["x", "été", "bay#2", "a@b:c", "a\u{a0}b"]
   })
 }
 
