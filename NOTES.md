@@ -50,4 +50,6 @@
   Where it needs a further site, it takes the first in the policy that isn't covered.
 - A logged discard is judged by today's policy, on the copies that were trusted on its own date. A
   breach doesn't affect the exit code.
-- Names are case-sensitive. Those of titles and media have no space, `@`, colon or control character.
+- Names are case-sensitive. In a log, each is one word that doesn't begin with `#`, and the command
+  refuses a policy with any other. Those of titles and media also have no `@`, colon or control
+  character. `Archive.record` has no text to read, and takes any name.

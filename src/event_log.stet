@@ -11,6 +11,7 @@ const byte_order_mark = "\u{feff}"
 
 pub data BadSyntax { expected: Text }
 pub data BadLine { number: Int, reason: Text }
+pub data UnusableName { name: Text }
 data InFuture { date: Date, today: Date }
 
 pub BadSyntax is Shown {
@@ -21,8 +22,22 @@ pub BadLine is Shown {
   fn text(self) -> Text { "line {@number}: {@reason}" }
 }
 
+pub UnusableName is Shown {
+  fn text(self) -> Text {
+    "a log can't name \"{@name}\": use one word that doesn't begin with #"
+  }
+}
+
 InFuture is Shown {
   fn text(self) -> Text { "{@date} is in the future, as of {@today}" }
+}
+
+// Fails if a policy has a site, kind or class that no line could mention. A plan might otherwise
+// ask for work that can never be logged.
+pub fn check_names(policy: Policy) {
+  for name in policy.sites.keys() + policy.check_every_days.keys() + policy.classes.keys() {
+    if name.words().first() != name or name.starts_with("#") { fail UnusableName { name } }
+  }
 }
 
 // Returns the archive as it stands on `today`. One bad line rejects the whole log, because the line

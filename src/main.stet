@@ -57,7 +57,9 @@ fn today() -> Date { zone.local(system.time_zone()).to_local(Clock.now()).date }
 
 fn read_policy(file: cli.File) -> Policy {
   text = io.read_text(file.path())
-  Policy.parse(text) catch e { fail BadPolicy { reason: "{e}" } }
+  policy = Policy.parse(text) catch e { fail BadPolicy { reason: "{e}" } }
+  event_log.check_names(policy) catch e { fail BadPolicy { reason: "{e}" } }
+  policy
 }
 
 fn read_archive(options: Options, when: When) -> Archive {
