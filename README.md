@@ -86,14 +86,14 @@ Every module in src/ but main.stet is free of files and clocks. From a module be
   Otherwise it refuses just when a title that loses a copy would lack the trusted copies or sites
   that its class asks for, and names just those titles. If it's allowed, the named copies go and no
   other copy changes. If it isn't, nothing changes.
-- **A discard's line.** The log that `event_log.with_discard` returns begins with the old one.
-  Replayed that day, it's accepted, and has the same copies with just the named ones discarded, and
-  no new breach.
+- **A discard's line.** Given a log that replays, `event_log.with_discard` allows just the same
+  discards. The log that it returns begins with the old one. Replayed that day, it's accepted, and
+  has the same copies with just the named ones discarded, and no new breach.
 - **Events.** `Archive.record` accepts just the events that are possible, and a rejected one changes
-  nothing. Each but a failure reaches just the copies that it names. A
-  check gives the due date of its medium's kind, and a migration puts one copy of each held copy on
-  the new medium. A logged discard is a breach just for the titles that it left short on its own
-  date. [src/event_spec.stet](src/event_spec.stet) has the exact rules.
+  nothing. Each but a failure reaches just the copies that it names. A check gives the due date of
+  its medium's kind, and a migration puts one copy of each held copy on the new medium. A logged
+  discard is a breach just for the titles that it left short on its own date.
+  [src/event_spec.stet](src/event_spec.stet) has the exact rules.
 - **Counting.** A medium counts once for a title if it holds a trusted copy, and otherwise not at
   all. A copy that is overdue, suspect, damaged, lost or discarded isn't trusted, and copying it
   doesn't make one that is. Only its own check restores trust, and a lost or discarded copy stays gone.
@@ -110,15 +110,15 @@ Every module in src/ but main.stet is free of files and clocks. From a module be
 The proofs are about calls that finish, so they don't rule out a panic or running out of memory.
 Apart from a discard's line, they start from a policy and events that have been read, and stop
 before anything is printed or saved. The compiler checks that only `discard` writes a file, and
-it's proved that a dry run doesn't. The rest is only tested:
+it's proved that it doesn't once `--dry-run` has been read. The rest is only tested:
 
 - That a log's text is read as the events that it means. Generated histories go both through the
   library and through the text, and are compared with a slow model.
 - That the printed plan says what was planned. Its text is carried out on those histories, under
   generated rules.
 - That a plan has no step to spare, and which checks it prefers.
-- Reading the policy, ties and the count of unproven copies in the ranking, the rest of the printed
-  text, and the exit codes.
+- Reading the policy, ties and the count of unproven copies in the ranking, how much a ranked or
+  refused title is said to lack, the rest of the printed text, and the exit codes.
 - That the command asks about the right copies on the right day, and saves the log if that's allowed.
   Also that the log survives a crash during a discard, and that two discards at once take turns.
 

@@ -78,6 +78,7 @@ pub fn with_discard(policy: Policy, log: Str, today: Date, targets: [Target]) ->
   require not targets.is_empty()
 
   claim if succeeds { Archive.discard(date: today, targets: targets) returned _ }
+  claim if replay(policy, log, today) returns was { succeeds == allows(was, targets, today) }
 
   // The old log is kept. The new one replays to the same copies without the targets, and no new
   // breach.

@@ -95,6 +95,8 @@ fn discard(options: Options, names: Targets, is_dry_run: Bool) -> Outcome {
 }
 
 fn run(options: Options) -> Outcome {
+  claim before io.update(_) { options.command is :discard(_, how) and not how.dry_run }
+
   match options.command {
     :status(when) => {
       archive = read_archive(options, when)

@@ -36,7 +36,7 @@ fn add_copy(edit events: List<Text>, title: Str, source: Str, site: Str) {
   )
 }
 
-test "doing what the printed plan says leaves no title short, under any rule" (
+test "under any rule, a plan has no step to spare, and doing what it prints leaves no title short" (
   steps: model.Steps,
   copies: Copies,
   sites: Sites,
@@ -56,6 +56,22 @@ test "doing what the printed plan says leaves no title short, under any rule" (
   archive = event_log.replay(rules, log, today)
   ranking = health.endangered(archive)
   if ranking.is_empty() { return }
+
+  // Each step adds at most one trusted copy. One more is needed only to check a source, where none
+  // is trusted and the required sites take up every copy.
+  for entry in ranking {
+    planned = plan.for_title(archive, entry.title)
+    extra = planned.checks.size + planned.new_copies() - entry.shortfall.gap()
+    needs_source = entry.trusted == 0
+      and entry.unproven > 0
+      and entry.shortfall.gap() == entry.shortfall.required_sites.size
+      and not archive.title(entry.title).lineage.copies.any(replica => {
+        replica.is_unproven(today)
+          and entry.shortfall.required_sites.has(archive.media[replica.medium].site)
+      })
+
+    expect extra == Int(needs_source)
+  }
 
   work = events_for(plans(archive, ranking), any_site.name).map(event => "{today} {event}\n")
   expect health.endangered(event_log.replay(rules, log + work.join(""), today)) == []
