@@ -1,8 +1,17 @@
 # Notes
 
 ## Open questions
+- **Will other programs write the log while `discard` runs?** Here they mustn't. It replaces the
+  file, which survives any crash, but loses what's then written to the old one, even a failure.
+  Appending would keep those lines, but a crash could cut `discarded T12` to `discarded T1`.
+- **Must other projects be able to add the library?** Here it's the modules in src/, for code beside
+  them. For `stet add` to take it, the project would have to be laid out as a package.
+- **Does a migration copy a title that the new medium already has?** Here it copies everything, so it
+  doesn't suit a repeated sync: syncing two disks both ways soon fills memory. Skipping such titles
+  would change the numbers of copies in existing logs.
 - **Is a new copy trusted before its first check?** Here it is, but no longer than its source was
   going to be. Otherwise migrating a tape that nobody has read in years would make it look safe.
+  So the only copy that was ever checked may be discarded in favor of new ones that weren't.
 - **What if the log records a discard that should have been refused?** The log says what happened,
   so the copy is gone, and the report lists the breach. Counting the copy would hide a loss, and
   rejecting the log would make it unreadable as soon as the policy was tightened.
@@ -15,6 +24,8 @@
   from it since it last passed. To blame only some copies, log `failed TITLE@MEDIUM` for each.
 - **May a medium that failed be written to again?** Here it may, and a new copy on it counts at once,
   even toward a discard. The alternative is to keep such a copy suspect until it passes.
+- **Should a plan allow time for its work?** Here it doesn't. If its source lapses before a copy is
+  made, that copy needs a check too. `plan --on` the day of the work allows for that.
 - **What is a location rule?** Here it's a least number of different sites, and a list of sites that
   must each hold a copy. Check intervals go by the kind of medium.
 

@@ -60,6 +60,10 @@ A COPY is `TITLE@MEDIUM`. Once a medium has held several copies of a title, they
 `TITLE@MEDIUM:2` and so on. A TARGET is a COPY, or a MEDIUM for all the copies on it. Trust runs from
 the date of an `ingested` line, so give an old tape the date when it was written or last checked.
 
+**Don't run `discard` while another program is writing the log, or has it open to write.** It saves
+a new file in the old one's place, so that program's lines can be lost, and a hard link keeps the old
+log. A symbolic link is fine.
+
 ## The library
 
 Every module in src/ but main.stet is free of files and clocks. From a module beside them:
@@ -124,4 +128,7 @@ it's proved that it doesn't once `--dry-run` has been read. The rest is only tes
 
 That the policy lists enough sites for its classes is checked at run time, as it's read.
 
-A million titles with three copies each take about 2 seconds and 850 MB.
+A million titles with three copies each take about 2 seconds and 850 MB, even if they all came in
+through one disk. Time grows with the square of the number of copies that one title has had: 1,000
+titles that were each copied and discarded 520 times take 10 seconds. Migrating back and forth with
+no discard multiplies the copies, and 16 round trips of one title take 600 MB.
