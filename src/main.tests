@@ -25,6 +25,31 @@ fn error(message: Str) -> CommandResult {
   CommandResult { exit_code: 2, stderr: "archive-health: {message}\n" }
 }
 
+const one_copy_policy =
+  `{"sites": ["london"], "check_every_days": {"tape": 36500}, "classes": {"news": {"copies": 1}}}`
+
+// A log in which storm came in on the first of these tapes, and was migrated to each of the others.
+fn storm_on(tapes: [Str]) -> Text {
+  var log = "2020-01-01 title storm news\n"
+  for tape in tapes { log += "2020-01-01 medium {tape} tape at london\n" }
+  log += "2020-01-01 ingested storm to {tapes[0]}\n"
+  for tape in tapes[1..] { log += "2020-01-02 migrated {tapes[0]} to {tape}\n" }
+  log
+}
+
+// The machine has this log, and a policy that asks for one copy.
+fn with_log(log: [u8], scene: fn()) {
+  with_tool(() => {
+    write_file("policy.json", one_copy_policy)
+    write_file("log.txt", log)
+    scene()
+  })
+}
+
+fn cut_short(line: Int) -> CommandResult {
+  error("line {line}: this discard has no line end, so it may have been cut short")
+}
+
 test "status ranks the endangered titles" with scenarios {
   stdout = """
     Endangered on 2027-01-08: 3 of 4 titles
@@ -200,6 +225,15 @@ test "a discard doesn't rewrite a log that isn't UTF-8" with scenarios {
     write_file("log.txt", log)
     expect tool("discard great-storm@T1").exit_code == 2
     expect scenarios.read_file_bytes("log.txt") == log
+  })
+}
+
+test "a discard of T12 that was cut short isn't taken for one of T1" with scenarios {
+  log = storm_on(["T1", "T12"]) + "2020-03-01 discarded T1"
+  command = each("discard T12", "discard -n T12", "status --on 2100-01-01", "plan", "show storm")
+  with_log(log, () => {
+    expect tool(command) == cut_short(6)
+    expect read_file("log.txt") == log
   })
 }
 
