@@ -50,6 +50,13 @@ pub fn replay(take policy: Policy, log: Str, today: Date) -> Archive {
     outcome is some(:read(found)) and has_same_records(result, found) and result.today == today
   }
 
+  // What follows the last line end may be part of a longer line, so it's never read as a discard.
+  claim if succeeds and lines_of(log).last() is some(unended) {
+    every day: Date {
+      every targets: List<Target> { not says_discarded(unended, day, targets) }
+    }
+  }
+
   var archive = Archive(policy)
   for index, line in log.trim_prefix(byte_order_mark).split('\n') {
     invariant index <= lines_of(log).size and _rest.remaining() == lines_of(log)[index..]

@@ -237,6 +237,27 @@ test "a discard of T12 that was cut short isn't taken for one of T1" with scenar
   })
 }
 
+test "a log that ends at any byte inside a discard's line is rejected, and left as it is"
+    with scenarios {
+  before = storm_on(["A", "T1", "T12", "T1é", "T1€"])
+  targets = each("T12", "T1é T1€", "storm@T12:1 T1", "T12 # déjà")
+  line = "2020-03-01 discarded {targets}{each("\n", "\r\n")}"
+  with_log(before + line, () => {
+    expect tool("status").exit_code == 0
+    for size in 1..line.size {
+      log = concat([before, line.bytes[..size]])
+      write_file("log.txt", log)
+      for command in ["status", "discard A"] {
+        answer = tool(command)
+        expect answer.exit_code == 2 and answer.stderr.starts_with("archive-health: line 12: ")
+        if size >= "2020-03-01 discarded".size { expect answer == cut_short(12) }
+      }
+
+      expect scenarios.read_file_bytes("log.txt") == log
+    }
+  })
+}
+
 test "two discards at once can't both take the one spare copy" with scenarios {
   with_tool(() => {
     write_file("log.txt", concat([example_log, "2027-01-01 passed great-storm@T1\n"]))
