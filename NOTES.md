@@ -18,6 +18,8 @@
    doesn't produce one that is. A lost or discarded copy stays gone.
 5. Every title that falls short is listed once, and never below one that has more trusted copies.
 6. If the listed checks pass and the listed copies are made, the title meets the policy.
+7. A log that ends partway through a discard's line is rejected, and never read as some other
+   discard.
 
 ## Other rules
 - A location rule is a least number of different sites, and a list of sites that must each hold a

@@ -64,6 +64,23 @@ the date of an `ingested` line, so give an old tape the date when it was written
 a new file in the old one's place, so that program's lines can be lost, and a hard link keeps the old
 log. A symbolic link is fine.
 
+### A discard that was cut short
+
+A crash or a full disk can leave part of a line, such as `discarded T1` for `discarded T12`. So if the
+last line is a discard with no line end, every command exits with 2, gives its number and says that
+it "may have been cut short". A line that stops before the word `discarded` is complete is an ordinary
+bad line. Any other event may lack its line end.
+
+The program leaves the line there. To put it right, stop the programs that write the log, since an
+editor may save a new file in its place. Then delete the partial line, and run `discard` again. If the
+copies have already gone, write the line out in full and end it. Don't just add the line end, unless
+you know that the line is whole.
+
+This can't catch a partial line once an editor or another program has added a line end after it.
+Another event that's run on to it nearly always makes a bad line: keep that event when you mend it.
+But a blank line or a comment can make it read as the shorter discard. Nor does it catch any other
+event that was cut short, such as `failed T1` for `failed T12`.
+
 ## The library
 
 Every module in src/ but main.stet is free of files and clocks. From a module beside them:

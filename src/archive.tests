@@ -105,7 +105,7 @@ test "a logged discard is judged on its own date, not the last event's or the re
   (date, is_breach) = each(("2026-01-01", false), ("2026-01-02", true))
   archive = event_log.replay(
     Policy.parse(fixtures.policy_json),
-    "{fixtures.log_of(three_storms)}{date} discarded A",
+    "{fixtures.log_of(three_storms)}{date} discarded A\n",
     Date { year: 2030, month: 1, day: 1 },
   )
   expected: List<Text> = if is_breach { ["2026-01-02 storm"] } else { [] }

@@ -45,7 +45,7 @@ pub fn check_names(policy: Policy) {
 pub fn replay(take policy: Policy, log: Str, today: Date) -> Archive {
   spec start = Archive(old policy)
   spec outcome = after_lines(start, lines_of(log), today)
-  claim if fails { outcome is some(:rejected) }
+  claim if fails { outcome is some(:rejected) or is_cut_short(log) }
   claim if succeeds {
     outcome is some(:read(found)) and has_same_records(result, found) and result.today == today
   }
@@ -57,11 +57,21 @@ pub fn replay(take policy: Policy, log: Str, today: Date) -> Archive {
     }
   }
 
+  text = log.trim_prefix(byte_order_mark)
+  cut_line: Int? = if is_cut_short(log) { text.split('\n').count() } else { none }
   var archive = Archive(policy)
-  for index, line in log.trim_prefix(byte_order_mark).split('\n') {
+  for index, line in text.split('\n') {
     invariant index <= lines_of(log).size and _rest.remaining() == lines_of(log)[index..]
     invariant after_lines(start, lines_of(log)[..index], today) is some(:read(found))
       and identical(found, archive)
+    invariant if cut_line is some(number) { index < number }
+
+    if cut_line == index + 1 {
+      fail BadLine {
+        number: index + 1,
+        reason: "this discard has no line end, so it may have been cut short",
+      }
+    }
 
     replay_line(edit archive, line, today) catch e {
       proof stays_rejected(start, lines_of(log), index + 1, today)
@@ -71,6 +81,14 @@ pub fn replay(take policy: Policy, log: Str, today: Date) -> Archive {
 
   archive.advance_to(today) catch _ { panic("no entry is later than today") }
   archive
+}
+
+// Whether the log ends in a discard with no line end. A crash may have left `discarded T1` of
+// `discarded T12`, or only part of a character, so this takes bytes.
+pub fn is_cut_short(log: [u8]) -> Bool {
+  (whole, last) = log.cut_last('\n')
+  line = last else (whole.strip_prefix(byte_order_mark) else whole)
+  line.words().list() is [first, verb, ..] and not first.starts_with("#") and verb == "discarded"
 }
 
 fn replay_line(edit archive: Archive, line: Str, today: Date) {

@@ -159,6 +159,23 @@ test "a discard is read back, whatever the names are and however the log starts 
   expect archive.breaches.is_empty()
 }
 
+test "any last line but a discard may lack its line end" {
+  last = each(
+    "2025-01-02 failed A",
+    "2025-01-02 title discarded news",
+    "2025-01-02 passed A # discarded next week",
+    "# discarded A",
+    "#2025-01-02 discarded A",
+    "2025-01-02 discarded A\n ",
+  )
+  expect complaint(log_of("ingested moon to A") + last) == "accepted"
+  expect complaint("\u{feff}# discarded A") == "accepted"
+}
+
+test "a bad line is reported before a later discard that was cut short" {
+  expect complaint(log_of("lost Z") + "2025-01-02 discarded A") == "there is no medium called Z"
+}
+
 test "blank lines and comments count toward a bad line's number" {
   expect replayed("\u{feff}# The log\r\n\r\n\n2025-01-01 lost A\r\n") fails BadLine {
     number: 4,

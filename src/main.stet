@@ -62,12 +62,15 @@ fn read_policy(file: cli.File) -> Policy {
   policy
 }
 
+fn log_text(path: Path, take bytes: List<u8>) -> Text {
+  // A discard may be cut inside a character. `replay` rejects it, and can say which line it is.
+  if event_log.is_cut_short(bytes) { bytes.truncate(bytes.trim_partial_char().size) }
+  bytes.into_text() else fail io.error(path, :not_utf8)
+}
+
 fn read_archive(options: Options, when: When) -> Archive {
-  event_log.replay(
-    read_policy(options.policy),
-    io.read_text(options.log.path()),
-    when.on else today(),
-  )
+  path = options.log.path()
+  event_log.replay(read_policy(options.policy), log_text(path, io.read(path)), when.on else today())
 }
 
 // The decision and its line are made in one turn at the log, so that two runs can't each rely on
@@ -81,14 +84,13 @@ fn discard(options: Options, names: Targets, is_dry_run: Bool) -> Outcome {
   path = options.log.path()
   date = today()
   if is_dry_run {
-    _ = event_log.with_discard(policy, io.read_text(path), date, targets)
+    _ = event_log.with_discard(policy, log_text(path, io.read(path)), date, targets)
     return Outcome { text: "Allowed, but not logged\n", is_ok: true }
   }
 
   io.update(path, contents => {
     bytes = contents else fail io.error(path, :missing)
-    log = bytes.utf8() else fail io.error(path, :not_utf8)
-    event_log.with_discard(policy, log, date, targets).into_bytes()
+    event_log.with_discard(policy, log_text(path, bytes), date, targets).into_bytes()
   })
 
   Outcome { text: "Allowed, and logged\n", is_ok: true }

@@ -125,7 +125,10 @@ test "--on looks ahead to when trust will lapse" with scenarios {
 
 test "a breach is reported, and so is a title with nothing left to copy" with scenarios {
   with_tool(() => {
-    write_file("log.txt", concat([example_log, "2027-01-01 discarded coronation@T3 coronation@N1"]))
+    write_file("log.txt", concat([
+      example_log,
+      "2027-01-01 discarded coronation@T3 coronation@N1\n",
+    ]))
     expect tool("status").stdout
       .ends_with("\nDiscards that left a title short:\n  2027-01-01 coronation\n")
     expect tool("plan").stdout.starts_with(
