@@ -3,6 +3,7 @@ import cli
 import io
 import system
 import time { Date }
+import unix { FileControl }
 import zone
 import ./archive { Archive, Refused }
 import ./event_log
@@ -12,6 +13,16 @@ import ./report
 
 // Only a discard writes anything.
 claim never uses files except [files.read, discard]
+
+// Nothing is ever replaced, cut or written over, so no line that another program adds can be lost.
+claim never uses files except [
+  files.read,
+  FileControl.open_append,
+  FileControl.append,
+  io.File.lock,
+  io.File.sync,
+  io.sync_parent,
+]
 
 // Says how safely each title of an archive is held.
 data Options {

@@ -1,5 +1,6 @@
 // These tests run the real main on a simulated machine.
 import json
+import sim
 import server/scenarios { CommandResult, read_file, run_command, write_file }
 
 const example_policy: [u8] = embed "../example/policy.json"
@@ -268,6 +269,55 @@ test "two discards at once can't both take the one spare copy" with scenarios {
     expect tool("discard -n great-storm@N1").exit_code == 0
     expect tool("discard -n great-storm@T1 great-storm@N1").exit_code == 1
     scenarios.check_concurrent("{files} discard great-storm@T1", "{files} discard great-storm@N1")
+  })
+}
+
+fn saved_log() -> Text { read_file("log.txt") else panic("there's a log") }
+
+// Runs a command once for each of its file operations, and has another program act just before that
+// one. Returns each run's answer, and the log that it left.
+fn outcomes_of_race(command: Str, other: concurrent fn()) -> List<(CommandResult, Text?)> {
+  log = saved_log()
+  var outcomes = List<(CommandResult, Text?)>()
+  loop {
+    write_file("log.txt", log)
+    (answer, acted) =
+      sim.pause_at_file_operation(outcomes.size + 1, 1m, () => tool(command), _ => other())
+    if acted is none { break }
+    outcomes.push((answer, read_file("log.txt")))
+  }
+
+  outcomes
+}
+
+// Adds to the log as another program would, with no lock.
+fn add_to_log(line: Str) { write_file("log.txt", "{saved_log()}{line}") }
+
+const logged = CommandResult { stdout: "Allowed, and logged\n" }
+
+const storm_refused = CommandResult {
+  exit_code: 1,
+  stdout: "Refused: 1 title would fall short\n  storm would lack 1 copy, 1 site\n",
+}
+
+const log_changed = error("the log changed meanwhile, so nothing was added to it: try again")
+
+test "whenever another program adds a line, it's kept, and the answer says what was logged"
+    with scenarios {
+  log = storm_on(["A", "B"])
+  (theirs, ours) = ("2027-01-08 failed B\n", "2027-01-08 discarded A\n")
+  with_log(log, () => {
+    var outcomes = outcomes_of_race("discard A", () => add_to_log(theirs))
+
+    // Their line goes unweighed only if it comes just before the write itself.
+    expect outcomes.count(outcome => outcome.1 == log + theirs + ours) == 1
+    outcomes.dedup()
+    expect outcomes == [
+      (storm_refused, log + theirs),
+      (log_changed, log + theirs),
+      (logged, log + theirs + ours),
+      (logged, log + ours + theirs),
+    ]
   })
 }
 
