@@ -1,9 +1,6 @@
 # Notes
 
 ## Open questions
-- **Will other programs write the log while `discard` runs?** Here they mustn't. It replaces the
-  file, which survives any crash, but loses what's then written to the old one, even a failure.
-  Appending would keep those lines, but a crash could cut `discarded T12` to `discarded T1`.
 - **May a medium that failed be written to again?** Here it may, and a new copy on it counts at once,
   even toward a discard. The alternative is to keep such a copy suspect until it passes.
 
@@ -20,6 +17,7 @@
 6. If the listed checks pass and the listed copies are made, the title meets the policy.
 7. A log that ends partway through a discard's line is rejected, and never read as some other
    discard.
+8. A discard never loses or alters a line that anyone has written to the log.
 
 ## Other rules
 - A location rule is a least number of different sites, and a list of sites that must each hold a

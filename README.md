@@ -30,8 +30,8 @@ Only a **trusted** copy counts. It has **lapsed** once its check is overdue, is 
 share its source's damage, and is **damaged** if it failed its own check. Lapsed and suspect copies
 are *unproven*.
 
-The exit code is 0 if all is well, 1 for an endangered title or a refused discard, 2 for bad input or
-a file that can't be read or saved, and 3 if the output was lost.
+The exit code is 0 if all is well, 1 for an endangered title or a refused discard, 2 for bad input, a
+file that can't be read or saved or a log that changed during a discard, and 3 if the output was lost.
 
 ## The policy
 
@@ -60,9 +60,19 @@ A COPY is `TITLE@MEDIUM`. Once a medium has held several copies of a title, they
 `TITLE@MEDIUM:2` and so on. A TARGET is a COPY, or a MEDIUM for all the copies on it. Trust runs from
 the date of an `ingested` line, so give an old tape the date when it was written or last checked.
 
-**Don't run `discard` while another program is writing the log, or has it open to write.** It saves
-a new file in the old one's place, so that program's lines can be lost, and a hard link keeps the old
-log. A symbolic link is fine.
+### Other programs that write the log
+
+Other programs may append whole lines at any time, as `>>` does, and need no lock. `discard` adds its
+line to the end of the same file, so their lines all stay, and an open handle or a link still works.
+"Allowed, and logged" means that the line is on disk.
+
+If the log changes while `discard` is deciding, even in a dry run, it adds nothing and exits with 2,
+so run it again. **A line that arrives in the last instant, between that check and the write, is kept
+but may not be weighed.** If the discard then leaves a title short, `status` lists it as a breach.
+
+If the write or the sync fails, `discard` exits with 2 and removes nothing, so look at the end of the
+log. Don't replace or remove the log while a discard runs: in that last instant, the line could go to
+the old file, or an empty log could be left in its place.
 
 ### A discard that was cut short
 
@@ -109,7 +119,8 @@ Every module in src/ but main.stet is free of files and clocks. From a module be
   other copy changes. If it isn't, nothing changes.
 - **A discard's line.** Given a log that replays, `event_log.with_discard` allows just the same
   discards. The log that it returns begins with the old one. Replayed that day, it's accepted, and
-  has the same copies with just the named ones discarded, and no new breach.
+  has the same copies with just the named ones discarded, and no new breach. A log is rejected if its
+  last line has no end and is a well-formed discard with no comment.
 - **Events.** `Archive.record` accepts just the events that are possible, and a rejected one changes
   nothing. Each but a failure reaches just the copies that it names. A check gives the due date of
   its medium's kind, and a migration puts one copy of each held copy on the new medium. A logged
@@ -130,8 +141,9 @@ Every module in src/ but main.stet is free of files and clocks. From a module be
 
 The proofs are about calls that finish, so they don't rule out a panic or running out of memory.
 Apart from a discard's line, they start from a policy and events that have been read, and stop
-before anything is printed or saved. The compiler checks that only `discard` writes a file, and
-it's proved that it doesn't once `--dry-run` has been read. The rest is only tested:
+before anything is printed. The compiler checks that only `discard` writes a file, and that it only
+appends: nothing is replaced, cut or written over. It's proved that it writes nothing once `--dry-run`
+has been read, and otherwise succeeds only after a write and then a sync have. The rest is only tested:
 
 - That a log's text is read as the events that it means. Generated histories go both through the
   library and through the text, and are compared with a slow model.
@@ -140,8 +152,10 @@ it's proved that it doesn't once `--dry-run` has been read. The rest is only tes
 - That a plan has no step to spare, and which checks it prefers.
 - Reading the policy, ties and the count of unproven copies in the ranking, how much a ranked or
   refused title is said to lack, the rest of the printed text, and the exit codes.
-- That the command asks about the right copies on the right day, and saves the log if that's allowed.
-  Also that the log survives a crash during a discard, and that two discards at once take turns.
+- That the command asks about the right copies on the right day, and adds the right line if that's
+  allowed. Also that two discards at once take turns, that it notices a line added while it decides,
+  and what a crash or a failing disk leaves.
+- That a log which stops at any byte of a discard's line is rejected, with that line's number.
 
 That the policy lists enough sites for its classes is checked at run time, as it's read.
 

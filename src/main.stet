@@ -17,9 +17,9 @@ claim never uses files except [files.read, discard]
 // Nothing is ever replaced, cut or written over, so no line that another program adds can be lost.
 claim never uses files except [
   files.read,
+  take_turn,
   FileControl.open_append,
   FileControl.append,
-  io.File.lock,
   io.File.sync,
   io.sync_parent,
 ]
@@ -63,6 +63,18 @@ BadPolicy is Shown {
   fn text(self) -> Text { "policy: {@reason}" }
 }
 
+type LogError = changed | not_saved(io.Error)
+
+LogError is Shown {
+  fn text(self) -> Text {
+    match self {
+      :changed => "the log changed meanwhile, so nothing was added to it: try again"
+      :not_saved(cause) =>
+        "{cause}: the discard isn't safely logged, but its line may be in the log"
+    }
+  }
+}
+
 // The archivist dates the log by the local calendar, so UTC could put today's lines in the future.
 fn today() -> Date { zone.local(system.time_zone()).to_local(Clock.now()).date }
 
@@ -87,28 +99,72 @@ fn read_archive(options: Options, when: When) -> Archive {
 // The decision and its line are made in one turn at the log, so that two runs can't each rely on
 // the copy that the other is discarding.
 fn discard(options: Options, names: Targets, is_dry_run: Bool) -> Outcome {
-  claim if is_dry_run { io.update never called }
-  claim never uses files except [files.read, io.update]
+  claim if is_dry_run { take_turn never called and append never called }
+  claim if succeeds and not is_dry_run { append returned _ }
+  claim never uses files except [files.read, take_turn, append]
 
   targets = names.map(name => event_log.parse_target(name))
   policy = read_policy(options.policy)
   path = options.log.path()
-  date = today()
+  file = if is_dry_run { io.open(path) } else { take_turn(path) }
+  seen = file.stat()
+  log = log_text(path, file.read_all())
+  longer = event_log.with_discard(policy, log, today(), targets) catch e {
+    check_unchanged(seen, io.stat(path))
+    fail e
+  }
+
+  check_unchanged(seen, io.stat(path))
   if is_dry_run {
-    _ = event_log.with_discard(policy, log_text(path, io.read(path)), date, targets)
     return Outcome { text: "Allowed, but not logged\n", is_ok: true }
   }
 
-  io.update(path, contents => {
-    bytes = contents else fail io.error(path, :missing)
-    event_log.with_discard(policy, log_text(path, bytes), date, targets).into_bytes()
-  })
-
+  append(path, seen, longer[log.size..])
   Outcome { text: "Allowed, and logged\n", is_ok: true }
 }
 
+// Opens the log, and keeps other discards waiting until it's closed.
+fn take_turn(path: Path) -> io.File {
+  claim never uses files except [files.read, io.open_to_write, io.File.lock]
+
+  file = io.open_to_write(path, create: false)
+  if file.stat().kind is not :file { fail file.error(:not_file) }
+  file.lock()
+  file
+}
+
+// Other programs take no lock, so an answer only stands if the log is still as it was `seen`. A
+// pipe has been read to its end, and can't grow.
+fn check_unchanged(seen: io.Stat, now: io.Stat?) {
+  if seen.kind is :file and now != seen { fail LogError.changed }
+}
+
+// Adds to the end of the log in one write, and waits until that's on disk. `io.append_lines` won't
+// do, since it cuts the file back after a failure. Nor will an `io.Appender`: if another program
+// adds a line just after ours, it fails without syncing, or saying whether ours was written.
+fn append(path: Path, seen: io.Stat, addition: Str) {
+  claim if succeeds { FileControl.append returned :done }
+  claim if succeeds {
+    after FileControl.append(_, _) returned _ { io.File.sync returned _ }
+  }
+
+  file = match FileControl.open_append(:path(path), 0o600) {
+    :ok(handle) => io.File.of(handle, path.display())
+    :failed(reason) => fail io.error(path, reason)
+  }
+
+  check_unchanged(seen, file.stat())
+  {
+    if FileControl.append(file.handle, addition) is :failed(reason) { fail file.error(reason) }
+    file.sync()
+    io.sync_parent(path)
+  } catch e {
+    fail LogError.not_saved(e)
+  }
+}
+
 fn run(options: Options) -> Outcome {
-  claim before io.update(_) { options.command is :discard(_, how) and not how.dry_run }
+  claim before append(_, _, _) { options.command is :discard(_, how) and not how.dry_run }
 
   match options.command {
     :status(when) => {

@@ -321,6 +321,66 @@ test "whenever another program adds a line, it's kept, and the answer says what 
   })
 }
 
-test "whatever fails, the log is the old one or the new one" with scenarios {
-  with_tool(() => scenarios.check_all_or_nothing("{files} discard great-storm@T1"))
+test "neither a refusal nor a dry run's answer stands if the log grew meanwhile" with scenarios {
+  log = storm_on(["A", "B", "C"]) + "2020-02-01 failed C\n"
+  allowed = CommandResult { stdout: "Allowed, but not logged\n" }
+  (command, theirs, answer) = each(
+    ("discard -n A", "2027-01-08 failed B\n", storm_refused),
+    ("discard -n A B", "2027-01-08 passed storm@C\n", allowed),
+    ("discard A B", "# a note\n", storm_refused),
+  )
+  with_log(log, () => {
+    var outcomes = outcomes_of_race(command, () => add_to_log(theirs))
+    outcomes.dedup()
+    expect outcomes == [(answer, log + theirs), (log_changed, log + theirs)]
+  })
+}
+
+test "a discard can follow a line that has no end" with scenarios {
+  stdout = """
+    storm (news) meets the policy
+
+    copy     standing   site    check due   made from
+    storm@A  discarded  -       -           -
+    storm@B  trusted    london  2119-12-08  storm@A
+
+    """
+  with_log(storm_on(["A", "B"]).trim_end(), () => {
+    expect tool("discard A") == logged
+    expect tool("show storm --on 2100-01-01") == CommandResult { stdout }
+  })
+}
+
+test "a discard that can't be synced isn't reported as logged, and removes nothing" with scenarios {
+  log = storm_on(["A", "B"])
+  with_log(log, () => {
+    scenarios.main_host().edit_disk(disk => { disk.failing_syncs = 1 })
+    answer = tool("discard A")
+    expect answer.exit_code == 2 and answer.stdout == ""
+    expect answer.stderr.ends_with("isn't safely logged, but its line may be in the log\n")
+    expect saved_log() == "{log}2027-01-08 discarded A\n"
+  })
+}
+
+test "whatever fails, the old lines stay, a logged discard lasts, and part of one is rejected"
+    with scenarios {
+  before = storm_on(["T1", "T12"])
+  after = "{before}2027-01-08 discarded T12\n"
+  with_log(before, () => {
+    answer = simulate(() => tool("discard T12"))
+    scenarios.power_loss()
+    log = scenarios.read_file_bytes("log.txt") else panic("there's a log")
+    expect log.starts_with(before)
+    if answer.exit_code == 0 or answer.stdout != "" { expect log == after.bytes }
+    if log == after.bytes { return }
+    if log != before.bytes {
+      expect tool("status").exit_code == 2 and tool("discard T12").exit_code == 2
+      expect scenarios.read_file_bytes("log.txt") == log
+      write_file("log.txt", before)  // README.md says to delete the partial line.
+    }
+
+    expect tool("discard T12") == logged
+    scenarios.power_loss()
+    expect saved_log() == after
+  })
 }

@@ -25,3 +25,18 @@ echo "$(date +%F) failed B" >&3
 [ "$(run discard A)" = 1 ] || { echo "the last good copy wasn't kept: $(cat out)"; exit 1; }
 [ "$(tail -n 2 log.txt | cut -d ' ' -f 2-)" = "$(printf 'discarded C\nfailed B')" ]
 cmp log.txt hard-link.txt
+
+# A busy job loses no line, and just the discards that succeed are logged.
+for n in $(seq 40); do echo "$(date +%F) copied storm@A to C"; done >&3
+(for n in $(seq 3000); do echo "# result $n" >&3; sleep 0; done) &
+for n in $(seq 2 41); do
+  case $(run discard "storm@C:$n" 2> err) in
+    0) echo "storm@C:$n" ;;
+    2) grep -q 'nothing was added' err ;;
+    *) exit 1 ;;
+  esac
+done > logged
+wait
+[ "$(sed -n 's/^# result //p' log.txt)" = "$(seq 3000)" ]
+[ "$(sed -n 's/^[0-9-]* discarded storm/storm/p' log.txt)" = "$(cat logged)" ]
+[ "$(run status)" = 0 ]

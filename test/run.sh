@@ -29,6 +29,12 @@ expect_exit 0 status
 expect_exit 1 status --on 9999-12-31
 expect_exit 2 show mars
 
+# A pipe will do for a dry run, but can't be added to.
+cat log.txt | "$PROGRAM" -p policy.json -l /dev/stdin discard -n A > out
+mkfifo pipe
+timeout 10 "$PROGRAM" -p policy.json -l pipe discard A 2> out && code=0 || code=$?
+[ "$code" = 2 ]
+
 # The log may be in another folder, behind a link.
 mkdir records
 mv log.txt records/
