@@ -47,6 +47,15 @@ fn with_log(log: [u8], scene: fn()) {
   })
 }
 
+const logged = CommandResult { stdout: "Allowed, and logged\n" }
+
+const storm_refused = CommandResult {
+  exit_code: 1,
+  stdout: "Refused: 1 title would fall short\n  storm would lack 1 copy, 1 site\n",
+}
+
+const log_changed = error("the log changed meanwhile, so nothing was added to it: try again")
+
 fn cut_short(line: Int) -> CommandResult {
   error("line {line}: this discard has no line end, so it may have been cut short")
 }
@@ -202,6 +211,87 @@ test "a refused discard says why, and leaves the log alone" with scenarios {
   })
 }
 
+test "a new copy on a failed tape doesn't let the last good one go" with scenarios {
+  with_log(storm_on(["A", "B"]) + "2020-02-01 failed B\n2020-02-02 migrated A to B\n", () => {
+    expect tool("discard A") == storm_refused
+  })
+}
+
+// What `show` says of storm, if these lines follow its migration from A to B.
+fn expect_shown(lines: Str, stdout: Str) {
+  with_log(storm_on(["A", "B"]) + lines, () => {
+    expect tool("show storm --on 2100-01-01") == CommandResult { stdout }
+  })
+}
+
+test "neither emptying a failed tape nor passing one copy makes it good for new copies"
+    with scenarios {
+  lines = """
+    2020-01-02 medium C tape at london
+    2020-01-02 medium D tape at london
+    2020-02-01 failed B
+    2020-02-02 discarded B
+    2020-02-03 ingested storm to B
+    2020-02-04 copied storm@B:2 to C
+    2020-02-05 passed storm@B:2
+    2020-02-06 copied storm@B:2 to D
+    2020-02-07 copied storm@A to B
+
+    """
+  stdout = """
+    storm (news) meets the policy
+
+    copy       standing   site    check due   made from
+    storm@A    trusted    london  2119-12-08  -
+    storm@B:1  discarded  -       -           storm@A
+    storm@B:2  trusted    london  2120-01-12  -
+    storm@C    suspect    london  now         storm@B:2
+    storm@D    trusted    london  2120-01-12  storm@B:2
+    storm@B:3  suspect    london  now         storm@A
+
+    """
+  expect_shown(lines, stdout)
+}
+
+test "a failed tape's pass clears the new copies on it, and those that follow" with scenarios {
+  lines = """
+    2020-02-01 failed B
+    2020-02-02 migrated A to B
+    2020-02-03 passed B
+    2020-02-04 ingested storm to B
+
+    """
+  stdout = """
+    storm (news) meets the policy
+
+    copy       standing  site    check due   made from
+    storm@A    trusted   london  2119-12-08  -
+    storm@B:1  damaged   london  -           storm@A
+    storm@B:2  trusted   london  2120-01-10  storm@A
+    storm@B:3  trusted   london  2120-01-11  -
+
+    """
+  expect_shown(lines, stdout)
+}
+
+test "one copy's failure says nothing about later copies on its tape" with scenarios {
+  lines = """
+    2020-02-01 failed storm@B
+    2020-02-02 migrated A to B
+
+    """
+  stdout = """
+    storm (news) meets the policy
+
+    copy       standing  site    check due   made from
+    storm@A    trusted   london  2119-12-08  -
+    storm@B:1  damaged   london  -           storm@A
+    storm@B:2  trusted   london  2119-12-08  storm@A
+
+    """
+  expect_shown(lines, stdout)
+}
+
 test "an allowed discard is logged on a line of its own, unless it's a dry run" with scenarios {
   log = example_log.utf8_lossy()
   written = each(log[..], log.trim_end())
@@ -292,15 +382,6 @@ fn outcomes_of_race(command: Str, other: concurrent fn()) -> List<(CommandResult
 
 // Adds to the log as another program would, with no lock.
 fn add_to_log(line: Str) { write_file("log.txt", "{saved_log()}{line}") }
-
-const logged = CommandResult { stdout: "Allowed, and logged\n" }
-
-const storm_refused = CommandResult {
-  exit_code: 1,
-  stdout: "Refused: 1 title would fall short\n  storm would lack 1 copy, 1 site\n",
-}
-
-const log_changed = error("the log changed meanwhile, so nothing was added to it: try again")
 
 test "whenever another program adds a line, it's kept, and the answer says what was logged"
     with scenarios {
