@@ -13,6 +13,7 @@ pub data Medium {
   site: Text,
   check_every: Days,
   is_lost: Bool = false,
+  has_failed: Bool = false,     // whether its last check as a whole was a failure
   titles: Set<Text> = Set(),    // the titles that it holds a copy of
   departed: List<CopyId> = [],  // the copies discarded or lost since it last passed as a whole
 }
@@ -39,6 +40,16 @@ pub type Archive {
   claim every name, medium in @media {
     every title in medium.titles {
       @titles.get(title) is some(found) and has_copy_on(found.lineage.copies, name)
+    }
+  }
+  // Nothing on a failed medium counts, however it got there, unless it has passed a check.
+  claim every _, title in @titles {
+    every replica in title.lineage.copies {
+      if replica.fate is :held
+          and replica.condition is :sound
+          and replica.copies_at_last_pass is none {
+        @media.get(replica.medium)?.has_failed == false
+      }
     }
   }
   // Whatever is recorded or asked, a lost or discarded copy stays gone.
@@ -263,7 +274,10 @@ fn Archive.record_pass(edit self, date: Date, target: Target) {
     lineage.record_pass(id.at, due)
   }
 
-  if target is :all_on(medium) { @media[medium].departed.clear() }
+  if target is :all_on(medium) {
+    @media[medium].departed.clear()
+    @media[medium].has_failed = false
+  }
 }
 
 fn Archive.record_failure(edit self, target: Target) {
@@ -290,6 +304,8 @@ fn Archive.record_failure(edit self, target: Target) {
 
     @titles[id.title].lineage.record_failure(id.at)
   }
+
+  if target is :all_on(medium) { @media[medium].has_failed = true }
 }
 
 fn Archive.move(edit self, medium: Str, site: Str) {

@@ -134,12 +134,14 @@ spec fn Archive.has_titles_of(self, other: Archive) -> Bool {
   every name: Text { @titles.get(name)?.class == other.titles.get(name)?.class }
 }
 
-// Whether the same media are at the same sites, with the same intervals and the same ones lost.
+// Whether the same media are at the same sites, with the same intervals, and the same ones lost
+// or failed.
 pub spec fn Archive.has_media_of(self, other: Archive) -> Bool {
   every name: Text {
     @media.get(name)?.site == other.media.get(name)?.site
       and @media.get(name)?.check_every == other.media.get(name)?.check_every
       and @media.get(name)?.is_lost == other.media.get(name)?.is_lost
+      and @media.get(name)?.has_failed == other.media.get(name)?.has_failed
   }
 }
 
@@ -160,12 +162,14 @@ pub spec fn passed_medium(event: Event) -> Str? {
 }
 
 // Whether `now` is this medium after the event. Only a move changes its site, only a loss loses it,
-// and it keeps the interval that the policy gives its kind.
+// only a check of all of it fails or clears it, and it keeps the interval that the policy gives its
+// kind.
 pub spec fn Archive.is_medium_after(self, event: Event, name: Str, now: Medium?) -> Bool {
   if event is :medium(declared, kind, site) and declared == name {
     return now is some(medium)
       and medium.site == site
       and not medium.is_lost
+      and not medium.has_failed
       and @policy.check_every_days.get(kind) == medium.check_every
   }
 
@@ -175,6 +179,11 @@ pub spec fn Archive.is_medium_after(self, event: Event, name: Str, now: Medium?)
     and medium.site
       == (if event is :moved(moved, site) and moved == name { site } else { was.site })
     and medium.is_lost == (was.is_lost or (event is :lost(lost) and lost == name))
+    and medium.has_failed == match event {
+      :failed(:all_on(checked)) if checked == name => true
+      :passed(:all_on(checked)) if checked == name => false
+      else => was.has_failed
+    }
 }
 
 // Whether `breaches` adds just one for each title that a logged discard left short on its own date.

@@ -53,12 +53,14 @@ pub type Steps = List<Step> where it.size <= 40
 
 data Made { film: Film, tape: Tape, source: Int?, tick: Int, day: Int }
 data Check { id: Int, passed: Bool, tick: Int, day: Int }
+data TapeCheck { tape: Tape, passed: Bool, tick: Int }
 
 data History {
   tick: Int = 0,
   day: Int = 0,
   made: List<Made> = [],
   checks: List<Check> = [],
+  tape_checks: List<TapeCheck> = [],
   moves: List<(Tape, Site)> = [],
   lost: List<Tape> = [],
   discarded: List<Int> = [],
@@ -93,9 +95,16 @@ fn History.passes(self, id: Int) -> List<Check> {
   @checks.filter(check => check.id == id and check.passed)
 }
 
-// Whether, by that tick, this copy's source was damaged or suspect with no pass since the copying.
-fn History.had_bad_source(self, id: Int, tick: Int) -> Bool {
+// Whether this tape's last check as a whole, by that tick, was a failure.
+fn History.had_failed(self, tape: Tape, tick: Int) -> Bool {
+  @tape_checks.last_where(check => check.tape == tape and check.tick <= tick)?.passed == false
+}
+
+// Whether this copy was written to a failed tape or, by that tick, its source was damaged or
+// suspect with no pass since the copying.
+fn History.had_bad_start(self, id: Int, tick: Int) -> Bool {
   made = @made[id]
+  if @had_failed(made.tape, made.tick) { return true }
   source = made.source else return false
   passes = @passes(source)
   next_pass = passes.first_where(pass => pass.tick > made.tick)
@@ -104,7 +113,7 @@ fn History.had_bad_source(self, id: Int, tick: Int) -> Bool {
     if @was_damaged(source, moment) { return true }
   }
 
-  passes.all(pass => pass.tick > made.tick) and @had_bad_source(source, end)
+  passes.all(pass => pass.tick > made.tick) and @had_bad_start(source, end)
 }
 
 fn History.last_trusted_day(self, id: Int, tick: Int) -> Int {
@@ -121,7 +130,7 @@ fn History.standing(self, id: Int) -> Standing {
   if @discarded.has(id) { return :discarded }
   if not @is_held(id) { return :lost }
   if @was_damaged(id, @tick) { return :damaged }
-  if @passes(id).is_empty() and @had_bad_source(id, @tick) { return :suspect }
+  if @passes(id).is_empty() and @had_bad_start(id, @tick) { return :suspect }
   if @day > @last_trusted_day(id, @tick) { :lapsed } else { :trusted }
 }
 
@@ -238,6 +247,7 @@ fn Trial.take_step(edit self, step: Step) {
       recent = past.recently_on(tape)
       reached = if passes { past.held_on(tape) } else { recent }
       if not @offer(check_event(:all_on(tape.label), passes), not reached.is_empty()) { return }
+      @history.tape_checks.push(TapeCheck { tape, passed: passes, tick: past.tick })
       for id in reached {
         if not past.was_damaged(id, past.tick) { @history.add_check(id, passes) }
       }
@@ -377,6 +387,27 @@ test "every order of four checks or copyings along a chain matches the model" {
       for c in choices {
         for d in choices { _ = archive_after([a, b, c, d]) }
       }
+    }
+  }
+}
+
+test "every order of three steps after a tape's failure matches the model" {
+  new = u8(first_steps.size)
+  choices: List<Step> = [
+    :ingest(:moon, :v),
+    :duplicate(0, :v),
+    :migrate(:a, :v),
+    :duplicate(new, :c),
+    :check(new, true),
+    :check_tape(:v, true),
+    :check_tape(:v, false),
+    :discard_tape(:v, :logged),
+    :move(:v, :leeds),
+  ]
+
+  for a in choices {
+    for b in choices {
+      for c in choices { _ = archive_after([:check_tape(:v, false), a, b, c]) }
     }
   }
 }
