@@ -1,9 +1,5 @@
 # Notes
 
-## Open questions
-- **May a medium that failed be written to again?** Here it may, and a new copy on it counts at once,
-  even toward a discard. The alternative is to keep such a copy suspect until it passes.
-
 ## Rules that must always hold
 1. A discard is never allowed if it leaves a title with fewer trusted copies, or in fewer places,
    than the policy asks. A refused discard changes nothing. An allowed one takes just the copies
@@ -14,16 +10,20 @@
 4. A copy that is overdue, suspect, damaged, lost or discarded is never counted, and copying it
    doesn't produce one that is. A lost or discarded copy stays gone.
 5. Every title that falls short is listed once, and never below one that has more trusted copies.
-6. If the listed checks pass and the listed copies are made, the title meets the policy.
+6. If the listed checks pass and the listed copies are made, on media that haven't failed since they
+   last passed, the title meets the policy.
 7. A log that ends partway through a discard's line is rejected, and never read as some other
    discard.
 8. A discard never loses or alters a line that anyone has written to the log.
+9. A copy written to a medium whose last check as a whole was a failure doesn't count until it passes
+   a check.
 
 ## Other rules
 - A location rule is a least number of different sites, and a list of sites that must each hold a
   copy. Check intervals go by the kind of medium.
-- A new copy is trusted before its first check, but no longer than its source was going to be. So the
-  only copy that was ever checked may be discarded in favor of new ones that weren't.
+- Unless its medium has failed, a new copy is trusted before its first check, but no longer than its
+  source was going to be. So the only copy that was ever checked may be discarded in favor of new
+  ones that weren't.
 - A migration copies everything, even a title that the new medium already has.
 - A copy is trusted through the day that its check is due. Events of one day go by their order in
   the log.

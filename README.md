@@ -27,8 +27,12 @@ On 2027-01-08, `status` prints:
        3  moon-landing        1         2  2 copies, 1 site, required site vault
 
 Only a **trusted** copy counts. It has **lapsed** once its check is overdue, is **suspect** if it may
-share its source's damage, and is **damaged** if it failed its own check. Lapsed and suspect copies
-are *unproven*.
+share its source's damage or was written to a failed medium, and is **damaged** if it failed its own
+check. Lapsed and suspect copies are *unproven*.
+
+A medium is *failed* from `failed MEDIUM` until the next `passed MEDIUM`. Emptying it doesn't end that,
+and a check that names one copy neither starts nor ends it. An empty medium can't pass, so write to it
+first. **A plan's new copies mustn't go on a failed medium,** where they wouldn't count until checked.
 
 The exit code is 0 if all is well, 1 for an endangered title or a refused discard, 2 for bad input, a
 file that can't be read or saved or a log that changed during a discard, and 3 if the output was lost.
@@ -132,12 +136,15 @@ Every module in src/ but main.stet is free of files and clocks. From a module be
 - **Doubt.** A failure damages just the copy that it names, or every copy that the named medium has
   held since it last passed as a whole, even one that is gone. It makes suspect exactly the unchecked
   copies made from a damaged one since that last passed, and the unchecked copies of those.
+- **Failed media.** Only a check of a whole medium fails or clears it. A copy that's ingested, copied
+  or migrated to a failed one starts suspect, and no copy on it is trusted unless it has passed a check.
 - **The ranking** has exactly the titles that fall short, once each, with the fewest trusted copies
   first.
 - **Plans.** If a title's planned checks pass and its new copies are made, all on the plan's day,
   each step is accepted and the title meets the policy. That supposes that each new copy has a medium
-  of its own, at the planned site, that the plan doesn't already count on, and that no check would be
-  due after the year 9999. An outside source is asked for only if every copy is damaged or gone.
+  of its own, at the planned site, that isn't failed and that the plan doesn't already count on, and
+  that no check would be due after the year 9999. An outside source is asked for only if every copy
+  is damaged or gone.
 
 The proofs are about calls that finish, so they don't rule out a panic or running out of memory.
 Apart from a discard's line, they start from a policy and events that have been read, and stop

@@ -3,7 +3,7 @@ part archive_spec, event_spec
 
 import time { Date }
 import ./events { CopyName, Event, Problem, Target }
-import ./lineage { Fate, Lineage, Replica, has_copy_on, inherits_doubt, keeps_history }
+import ./lineage { Condition, Fate, Lineage, Replica, has_copy_on, inherits_doubt, keeps_history }
 import ./policy { Coverage, Days, Policy, Rule, Shortfall }
 
 pub data Title { class: Text, rule: Rule, lineage: Lineage }
@@ -196,7 +196,7 @@ fn Archive.add_medium(edit self, name: Str, kind: Str, site: Str) {
 fn Archive.ingest(edit self, date: Date, title: Str, medium: Str) {
   _ = @title(title)
   due = @medium(medium).next_check(date)
-  @titles[title].lineage.ingest(medium, due)
+  @titles[title].lineage.ingest(medium, due, @media[medium].has_failed)
   @media[medium].titles.add(title)
 }
 
@@ -220,7 +220,8 @@ fn Archive.duplicate(edit self, date: Date, sources: Target, to: Str) {
         @copies(title)[new].source is some(from)
           and ids[..done].has(CopyId { title, at: from })
           and from < before.copies(title).size
-          and @copies(title)[new].is_new_copy_of(before.copies(title)[from], to, due)
+          and @copies(title)[new]
+            .is_new_copy_of(before.copies(title)[from], to, due, before.has_failed(to))
       }
     }
 
@@ -238,7 +239,7 @@ fn Archive.duplicate(edit self, date: Date, sources: Target, to: Str) {
       }
     }
 
-    @titles[source.title].lineage.duplicate(source.at, to, due)
+    @titles[source.title].lineage.duplicate(source.at, to, due, @media[to].has_failed)
     @media[to].titles.add(source.title)
   }
 }
@@ -305,7 +306,17 @@ fn Archive.record_failure(edit self, target: Target) {
     @titles[id.title].lineage.record_failure(id.at)
   }
 
-  if target is :all_on(medium) { @media[medium].has_failed = true }
+  if target is :all_on(medium) {
+    prove every title: Text {
+      every at, replica in @copies(title) {
+        if replica.medium == medium and replica.fate is :held {
+          failed.has(CopyId { title, at }) and replica.condition is :damaged
+        }
+      }
+    }
+
+    @media[medium].has_failed = true
+  }
 }
 
 fn Archive.move(edit self, medium: Str, site: Str) {

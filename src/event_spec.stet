@@ -22,6 +22,10 @@ pub spec fn Archive.has_medium(self, name: Str) -> Bool {
   @media.get(name) is some(medium) and not medium.is_lost
 }
 
+pub spec fn Archive.has_failed(self, name: Str) -> Bool {
+  @media.get(name) is some(medium) and medium.has_failed
+}
+
 // When a copy on this medium is due, if it's written or checked on that date. It's none if the
 // medium can't be used.
 pub spec fn Archive.due(self, name: Str, date: Date) -> Date? {
@@ -35,8 +39,9 @@ pub spec fn Archive.is_outcome(self, date: Date, event: Event, title: Str, now: 
   match event {
     :title(_, _) | :medium(_, _, _) | :moved(_, _) => now == @copies(title)
     :ingested(name, medium) => if name == title {
+      condition: Condition = if @has_failed(medium) { :suspect } else { :sound }
       @due(medium, date) is some(due)
-        and now == @copies(title) + [Replica { medium, trusted_through: due }]
+        and now == @copies(title) + [Replica { medium, trusted_through: due, condition }]
     } else {
       now == @copies(title)
     }
@@ -66,7 +71,7 @@ pub spec fn Archive.is_after_copying(
     and (every new in was.size..now.size {
       now[new].source is some(from)
         and @is_named(sources, title, from)
-        and now[new].is_new_copy_of(was[from], to, due)
+        and now[new].is_new_copy_of(was[from], to, due, @has_failed(to))
         and every other in was.size..new { now[other].source != from }
     })
     and every from in 0..was.size {

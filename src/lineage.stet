@@ -93,31 +93,44 @@ pub fn Lineage.is_on(self, medium: Str) -> Bool {
 }
 
 // Adds a copy that came from outside the archive, and is `due` for its first check on that day.
-pub fn Lineage.ingest(edit self, medium: Str, due: Date) {
-  claim @copies == old @copies + [Replica { medium, trusted_through: due }]
+pub fn Lineage.ingest(edit self, medium: Str, due: Date, medium_has_failed: Bool) {
+  spec start = if medium_has_failed { Condition.suspect } else { Condition.sound }
+  claim @copies == old @copies + [Replica { medium, trusted_through: due, condition: start }]
   claim every name: Text {
     has_copy_on(@copies, name) == (has_copy_on(old @copies, name) or name == medium)
   }
 
-  @copies.push(Replica { medium, trusted_through: due })
+  condition: Condition = if medium_has_failed { :suspect } else { :sound }
+  @copies.push(Replica { medium, trusted_through: due, condition })
 }
 
 // Whether this is how a copy of `source` starts out on a medium whose own check is `due` then.
-pub spec fn Replica.is_new_copy_of(self, source: Replica, medium: Str, due: Date) -> Bool {
+pub spec fn Replica.is_new_copy_of(
+  self,
+  source: Replica,
+  medium: Str,
+  due: Date,
+  medium_has_failed: Bool,
+) -> Bool {
   @medium == medium
     and @fate is :held
     and @copies_at_last_pass is none
     and @trusted_through == min(due, source.trusted_through)
-    and if source.condition is :sound { @condition is :sound } else { @condition is :suspect }
+    and if source.condition is :sound and not medium_has_failed {
+      @condition is :sound
+    } else {
+      @condition is :suspect
+    }
 }
 
-// Copying isn't a check, so the new copy is trusted no further than its source is.
-pub fn Lineage.duplicate(edit self, from: Size, medium: Str, due: Date) {
+// Copying isn't a check, so the new copy is trusted no further than its source or its medium is.
+pub fn Lineage.duplicate(edit self, from: Size, medium: Str, due: Date, medium_has_failed: Bool) {
   require from < @copies.size
 
   spec new = old @copies.size
   claim @copies.size == new + 1 and @copies[..new] == old @copies
-  claim @copies[new].source == from and @copies[new].is_new_copy_of(@copies[from], medium, due)
+  claim @copies[new].source == from
+    and @copies[new].is_new_copy_of(@copies[from], medium, due, medium_has_failed)
   claim every day: Date {
     if @copies[new].is_trusted(day) {
       @copies[from].condition is :sound and day <= @copies[from].trusted_through and day <= due
@@ -129,7 +142,12 @@ pub fn Lineage.duplicate(edit self, from: Size, medium: Str, due: Date) {
   }
 
   source = @copies[from]
-  condition: Condition = if source.condition is :sound { :sound } else { :suspect }
+  condition: Condition = if source.condition is :sound and not medium_has_failed {
+    :sound
+  } else {
+    :suspect
+  }
+
   trusted_through = min(due, source.trusted_through)
   @copies.push(Replica { medium, trusted_through, source: from, condition })
 }

@@ -5,8 +5,11 @@ const later = Date { year: 2026, month: 1, day: 1 }
 // Copy 0 is the original, and each further copy is made from the one that `sources` gives.
 fn family(sources: [Size]) -> Lineage {
   var lineage = Lineage()
-  lineage.ingest("tape", soon)
-  for source in sources { lineage.duplicate(source, "tape", later) }
+  lineage.ingest("tape", soon, medium_has_failed: false)
+  for source in sources {
+    lineage.duplicate(source, "tape", later, medium_has_failed: false)
+  }
+
   lineage
 }
 
@@ -25,14 +28,14 @@ test "trust lasts through the due date, and only a check renews it" {
 
 test "a copy is due by its own medium's interval if that is shorter" {
   var lineage = family([])
-  lineage.duplicate(0, "disk", today)
+  lineage.duplicate(0, "disk", today, medium_has_failed: false)
   expect lineage.standings(soon) == [:trusted, :lapsed]
 }
 
 test "only copies made since the source last passed become suspect" {
   var lineage = family([0])
   lineage.record_pass(0, soon)
-  lineage.duplicate(0, "tape", later)
+  lineage.duplicate(0, "tape", later, medium_has_failed: false)
   lineage.record_failure(0)
   expect lineage.standings() == [:damaged, :trusted, :suspect]
 }
@@ -69,7 +72,7 @@ test "a suspect copy is cleared only by its own check" {
 test "a copy of a damaged or suspect copy starts out suspect" {
   var lineage = family([])
   lineage.record_failure(0)
-  lineage.duplicate(0, "tape", later)
-  lineage.duplicate(1, "tape", later)
+  lineage.duplicate(0, "tape", later, medium_has_failed: false)
+  lineage.duplicate(1, "tape", later, medium_has_failed: false)
   expect lineage.standings() == [:damaged, :suspect, :suspect]
 }

@@ -7,7 +7,8 @@ import ./lineage { Replica }
 import ./policy { Coverage }
 
 // The checks come first, and the plan supposes that they pass. Copies are given by their index in
-// the title's lineage. Each new copy has to go on a medium that doesn't yet count for the title.
+// the title's lineage. Each new copy has to go on a medium that doesn't yet count for the title,
+// and whose last check as a whole wasn't a failure.
 pub data Plan {
   checks: List<Size> = [],
   copy_to_sites: List<Text> = [],  // one new copy at each

@@ -34,12 +34,13 @@ fn carry_out_plan(edit archive: Archive, name: Str, plan: Plan, media: [Text]) {
 }
 
 // Whether there's a different medium for each new copy, at the site that the plan gives it, and
-// none of them counts for the title already.
+// none of them has failed, or counts for the title already.
 spec fn Plan.can_go_on(self, media: [Text], archive: Archive, name: Str) -> Bool {
   media.size == @copy_to_sites.size + @copies_anywhere
     and media.all_distinct(medium => medium)
     and every at, medium in media {
       archive.has_medium(medium)
+        and not archive.has_failed(medium)
         and not @counted_media(archive, name).has(medium)
         and if at < @copy_to_sites.size { archive.media.get(medium)?.site == @copy_to_sites[at] }
     }
@@ -64,6 +65,7 @@ spec fn is_no_worse(was: Archive, now: Archive, name: Str) -> Bool {
     and (every medium: Text {
       now.media.get(medium)?.site == was.media.get(medium)?.site
         and now.due(medium, now.today) == was.due(medium, was.today)
+        and now.has_failed(medium) == was.has_failed(medium)
     })
     and every at, replica in was.copies(name) {
       now.copies(name).get(at) is some(later)
@@ -85,6 +87,7 @@ fn pass_check(edit archive: Archive, name: Str, at: Size) {
 
 fn make_copy(edit archive: Archive, name: Str, source: Size?, medium: Str) {
   proved require archive.titles.has(name) and archive.due(medium, archive.today) is not none
+  proved require not archive.has_failed(medium)
   proved require if source is some(at) { is_trusted(archive, name, at) }
 
   spec before = old archive
