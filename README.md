@@ -30,12 +30,14 @@ Only a **trusted** copy counts. It has **lapsed** once its check is overdue, is 
 share its source's damage or was written to a failed medium, and is **damaged** if it failed its own
 check. Lapsed and suspect copies are *unproven*.
 
-A medium is *failed* from `failed MEDIUM` until the next `passed MEDIUM`. Emptying it doesn't end that,
-and a check that names one copy neither starts nor ends it. An empty medium can't pass, so write to it
-first. **A plan's new copies mustn't go on a failed medium,** where they wouldn't count until checked.
+A medium is *failed* from `failed MEDIUM` until the next `passed MEDIUM`. Emptying it doesn't end
+that, and a check that names one copy neither starts nor ends it. An empty medium can't pass, so
+write to it first. **A plan's new copies mustn't go on a failed medium,** where they wouldn't count
+until checked.
 
-The exit code is 0 if all is well, 1 for an endangered title or a refused discard, 2 for bad input, a
-file that can't be read or saved or a log that changed during a discard, and 3 if the output was lost.
+The exit code is 0 if all is well, 1 for an endangered title or a refused discard, 2 for bad input,
+a file that can't be read or saved or a log that changed during a discard, and 3 if the output was
+lost.
 
 ## The policy
 
@@ -123,8 +125,9 @@ Every module in src/ but main.stet is free of files and clocks. From a module be
   other copy changes. If it isn't, nothing changes.
 - **A discard's line.** Given a log that replays, `event_log.with_discard` allows just the same
   discards. The log that it returns begins with the old one. Replayed that day, it's accepted, and
-  has the same copies with just the named ones discarded, and no new breach. A log is rejected if its
-  last line has no end and is a well-formed discard with no comment.
+  has the same copies with just the named ones discarded, and no new breach.
+- **A line with no end.** A log is rejected if it ends in a well-formed discard with no comment and no
+  line end. That any other last line may lack its end is only tested.
 - **Events.** `Archive.record` accepts just the events that are possible, and a rejected one changes
   nothing. Each but a failure reaches just the copies that it names. A check gives the due date of
   its medium's kind, and a migration puts one copy of each held copy on the new medium. A logged
@@ -136,8 +139,9 @@ Every module in src/ but main.stet is free of files and clocks. From a module be
 - **Doubt.** A failure damages just the copy that it names, or every copy that the named medium has
   held since it last passed as a whole, even one that is gone. It makes suspect exactly the unchecked
   copies made from a damaged one since that last passed, and the unchecked copies of those.
-- **Failed media.** Only a check of a whole medium fails or clears it. A copy that's ingested, copied
-  or migrated to a failed one starts suspect, and no copy on it is trusted unless it has passed a check.
+- **Failed media.** Only a check of a whole medium fails or clears it. A copy that's ingested,
+  copied or migrated to a failed one starts suspect, and no copy on it is trusted unless it has
+  passed a check.
 - **The ranking** has exactly the titles that fall short, once each, with the fewest trusted copies
   first.
 - **Plans.** If a title's planned checks pass and its new copies are made, all on the plan's day,
@@ -149,8 +153,9 @@ Every module in src/ but main.stet is free of files and clocks. From a module be
 The proofs are about calls that finish, so they don't rule out a panic or running out of memory.
 Apart from a discard's line, they start from a policy and events that have been read, and stop
 before anything is printed. The compiler checks that only `discard` writes a file, and that it only
-appends: nothing is replaced, cut or written over. It's proved that it writes nothing once `--dry-run`
-has been read, and otherwise succeeds only after a write and then a sync have. The rest is only tested:
+appends: nothing is replaced, cut or written over. It's proved that it writes nothing once
+`--dry-run` has been read, and otherwise succeeds only after a write and then a sync have. The rest
+is only tested:
 
 - That a log's text is read as the events that it means. Generated histories go both through the
   library and through the text, and are compared with a slow model.
