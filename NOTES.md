@@ -17,6 +17,12 @@
 8. A discard never loses or alters a line that anyone has written to the log.
 9. A copy written to a medium whose last check as a whole was a failure doesn't count until it passes
    a check.
+10. Every reading that `mounts` lists can be logged, and helps a title at its turn. Once they all
+    are, just as many judged titles are short on the `--through` day as it said.
+11. With no `--site` or `--limit`, `mounts` leaves short only the titles that reading alone can't
+    mend.
+12. If `mounts --free` leaves no title short, then once its readings are logged, that medium's discard
+    is allowed on any day from the report's to the `--through` day, if nothing else happens.
 
 ## Other rules
 - A location rule is a least number of different sites, and a list of sites that must each hold a
@@ -47,6 +53,12 @@
   Where it needs a further site, it takes the first in the policy that isn't covered.
 - A plan allows no time for its work. If its source lapses before a copy is made, that copy needs a
   check too. `plan --on` the day of the work allows for that.
+- A medium whose next check would be due after the year 9999 can't be logged as passed, so `mounts`
+  never lists it, and counts on it only for the copies that are trusted already.
+- `mounts --free` judges every title on the medium, even one whose copy there is damaged, as a discard
+  does.
+- What a title "would lack" is worded the same in `mounts` as in a refused discard, so that alone has
+  a comma from 1,000 copies up.
 - A logged discard that should have been refused still takes its copies, and `status` lists the
   breach. It's judged by today's policy, on the copies that were trusted on its own date. A breach
   doesn't affect the exit code.
