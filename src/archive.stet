@@ -176,7 +176,7 @@ fn Archive.check_order(self, date: Date) {
   if date < @today { fail Problem.out_of_order(date, @today) }
 }
 
-fn Archive.check_site(self, site: Str) {
+pub fn Archive.check_site(self, site: Str) {
   if not @policy.sites.has(site) { fail Problem.unknown(:site, site) }
 }
 
@@ -484,7 +484,7 @@ pub fn Archive.title(self, name: Str) -> read Title {
   @titles.get(name) else fail Problem.unknown(:title, name)
 }
 
-fn Archive.medium(self, name: Str) -> read Medium {
+pub fn Archive.medium(self, name: Str) -> read Medium {
   medium = @media.get(name) else fail Problem.unknown(:medium, name)
   if medium.is_lost { fail Problem.medium_is_lost(name) }
   medium
