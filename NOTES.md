@@ -57,6 +57,7 @@
   never lists it, and counts on it only for the copies that are trusted already.
 - `mounts --free` judges every title on the medium, even one whose copy there is damaged, as a discard
   does.
+- A `--limit` of 2^63 or more is refused as out of range.
 - What a title "would lack" is worded the same in `mounts` as in a refused discard, so that alone has
   a comma from 1,000 copies up.
 - A logged discard that should have been refused still takes its copies, and `status` lists the

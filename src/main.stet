@@ -8,6 +8,7 @@ import zone
 import ./archive { Archive, Refused }
 import ./event_log
 import ./health
+import ./mounts { Limit }
 import ./policy { Policy }
 import ./report
 
@@ -34,11 +35,19 @@ data Options {
 type Command =
   | status(When)                        // rank the endangered titles
   | plan(When)                          // list the checks and copies that they need
+  | mounts(When, Mounts)                // say which media to read first
   | show(title: Text, When)             // list one title's copies
   | discard(targets: Targets, Discard)  // log a discard of copies or media, if they can be spared
 
 data When {
   on: Date?,  // report as of this day, and not today
+}
+
+data Mounts {
+  through: Date?,  // judge the titles on this day, and not the report's
+  site: Text?,     // list only media that are now at this site
+  limit: Limit?,   // stop after this many media
+  free: Text?,     // prepare to discard this medium
 }
 
 type Targets = List<Text> where it.size > 0
@@ -52,6 +61,11 @@ Options is cli.Cli {
 }
 
 When is cli.Cli { on as "--on DATE" }
+
+Mounts is cli.Cli {
+  through as "--through DATE", site as "--site SITE", limit as "--limit N", free as "--free MEDIUM"
+}
+
 Discard is cli.Cli { dry_run as "-n --dry-run" }
 
 // What a command has to say, and whether that is good news.
@@ -176,6 +190,14 @@ fn run(options: Options) -> Outcome {
       archive = read_archive(options, when)
       ranking = health.endangered(archive)
       Outcome { text: report.plans(archive, ranking), is_ok: ranking.is_empty() }
+    }
+    :mounts(when, Mounts { through, site, limit, free }) => {
+      archive = read_archive(options, when)
+      answer = mounts.choose(archive, mounts.Request { through, site, limit, free })
+      Outcome {
+        text: report.media_to_read(archive, answer),
+        is_ok: answer.forecast.short_without.is_empty(),
+      }
     }
     :show(title, when) => {
       archive = read_archive(options, when)

@@ -3,6 +3,7 @@ import unicode
 import ./archive { Archive, Refused }
 import ./health
 import ./lineage { Replica }
+import ./mounts
 import ./plan
 import ./policy { Shortfall }
 
@@ -61,6 +62,32 @@ fn steps(archive: Archive, title: Str) -> List<Text> {
   lines
 }
 
+// Lists the media to read, and says what they would and wouldn't mend.
+pub fn media_to_read(archive: Archive, answer: mounts.Answer) -> Text {
+  var text = "Media to read on {archive.today}: {answer.readings.size}\n"
+  if not answer.readings.is_empty() {
+    var rows: List<List<Text>> = [["order", "medium", "site", "rescues", "helps"]]
+    for index, reading in answer.readings {
+      rows.push([
+        "{index + 1}",
+        reading.medium,
+        reading.site,
+        "{reading.rescues}",
+        "{reading.helps}",
+      ])
+    }
+
+    text += "\n" + unicode.format_table(rows, [:right, :left, :left, :right, :right])
+  }
+
+  forecast = answer.forecast
+  text += "\nTitles short on {answer.through}: {forecast.short_without.size} without these readings"
+  text += ", {forecast.short_with.size} with them\n"
+  if not forecast.unmendable.is_empty() { text += "\nReading alone can't mend:\n" }
+  for entry in forecast.unmendable { text += would_lack(entry.title, entry.shortfall) }
+  text
+}
+
 // Lists every copy that a title has had.
 pub fn title(archive: Archive, name: Str) -> Text {
   found = archive.title(name)
@@ -89,8 +116,12 @@ fn copy_row(archive: Archive, title: Str, at: Size, replica: Replica) -> List<Te
 
 pub fn refusal(refused: Refused) -> Text {
   var text = "Refused: {titles(refused.shortfalls.size)} would fall short\n"
-  for name, shortfall in refused.shortfalls { text += "  {name} would lack {lacks(shortfall)}\n" }
+  for name, shortfall in refused.shortfalls { text += would_lack(name, shortfall) }
   text
+}
+
+fn would_lack(name: Str, shortfall: Shortfall) -> Text {
+  "  {name} would lack {lacks(shortfall)}\n"
 }
 
 fn lacks(shortfall: Shortfall) -> Text {
