@@ -2,7 +2,7 @@
 import time { Date }
 import ./archive { Archive }
 import ./events { Problem }
-import ./outlook { Forecast, Outlook }
+import ./outlook { Forecast, Outlook, holds_if_it_has_titles }
 import ./reading_order { Reading }
 
 pub type Limit = Int where it >= 1
@@ -24,17 +24,38 @@ pub ThroughTooEarly is Shown {
 }
 
 pub fn choose(archive: Archive, request: Request) -> Answer {
+  spec day = request.through else archive.today
+  spec asked = Outlook { through: day, free: request.free }
+  claim succeeds
+    == (day >= archive.today
+      and (if request.site is some(site) { archive.policy.sites.has(site) })
+      and if request.free is some(medium) { archive.holds(:all_on(medium)) })
+
+  claim if succeeds {
+    every reading in result.readings {
+      asked.is_readable(archive, reading.medium)
+        and if request.site is some(site) { archive.media.get(reading.medium)?.site == site }
+    }
+  }
+
+  claim if succeeds and request.limit is some(limit) { result.readings.size <= limit }
+  claim if succeeds {
+    result.through == day
+      and result.forecast.is_right(archive, asked, result.readings.map(reading => reading.medium))
+  }
+
   through = request.through else archive.today
   if through < archive.today { fail ThroughTooEarly { through, today: archive.today } }
   if request.site is some(site) { archive.check_site(site) }
-  if request.free is some(name) and archive.medium(name).titles.is_empty() {
-    fail Problem.medium_is_empty(name)
+  if request.free is some(name) {
+    proof holds_if_it_has_titles(archive, name)
+    if archive.medium(name).titles.is_empty() { fail Problem.medium_is_empty(name) }
   }
 
   outlook = Outlook { through, free: request.free }
   var media = outlook.readable_media(archive)
   if request.site is some(site) { media.retain(name => archive.media[name].site == site) }
   readings = reading_order.best_first(archive, outlook, media, request.limit)
-  chosen = Set.of(readings.map(reading => reading.medium))
+  chosen = readings.map(reading => reading.medium)
   Answer { through, readings, forecast: outlook.forecast(archive, chosen) }
 }

@@ -29,7 +29,7 @@ test "a reading mends a lapsed or suspect copy, and not a damaged one" {
     "ingested storm to A; ingested storm to D; ingested play to A; ingested play to C; failed C; "
       + "ingested moon to A; ingested moon to V; ingested moon to C"
   )
-  forecast = days_ahead(0).forecast(archive, Set.of(["C"]))
+  forecast = days_ahead(0).forecast(archive, ["C"])
   expect forecast.short_without == ["moon", "storm", "play"]
   expect forecast.short_with == ["storm", "play"]
   expect forecast.unmendable == [
@@ -42,10 +42,10 @@ test "a reading mends a lapsed or suspect copy, and not a damaged one" {
 
 test "titles are judged on the through day, and those beyond mending are in order of name" {
   archive = archive_after("ingested storm to A; migrated A to B")
-  expect days_ahead(214).forecast(archive, Set()).short_without == ["moon", "play"]
-  expect days_ahead(215).forecast(archive, Set()).short_without == ["moon", "storm", "play"]
-  expect unmendable(days_ahead(365).forecast(archive, Set())) == ["moon", "play"]
-  expect unmendable(days_ahead(366).forecast(archive, Set())) == ["moon", "play", "storm"]
+  expect days_ahead(214).forecast(archive, []).short_without == ["moon", "play"]
+  expect days_ahead(215).forecast(archive, []).short_without == ["moon", "storm", "play"]
+  expect unmendable(days_ahead(365).forecast(archive, [])) == ["moon", "play"]
+  expect unmendable(days_ahead(366).forecast(archive, [])) == ["moon", "play", "storm"]
 }
 
 test "to free a medium, just the titles now on it are judged, and without its copies" {
@@ -53,7 +53,7 @@ test "to free a medium, just the titles now on it are judged, and without its co
     "ingested storm to A; migrated A to B; migrated A to D; "
       + "ingested play to A; failed play@A; ingested moon to A; discarded moon@A"
   )
-  forecast = Outlook { through: today, free: "A" }.forecast(archive, Set.of(["D"]))
+  forecast = Outlook { through: today, free: "A" }.forecast(archive, ["D"])
   expect forecast.short_without == ["storm", "play"]
   expect forecast.short_with == ["play"]
 }

@@ -107,6 +107,9 @@ pub fn best_first(
   media: Set<Text>,
   limit: Int?,
 ) -> List<Reading> {
+  claim every reading in result { media.has(reading.medium) }
+  claim if limit is some(most) and most >= 0 { result.size <= most }
+
   var scores = Scores { candidates: Map() }
   for medium in media.keys().sorted() {
     scores.candidates[medium] = Candidate {

@@ -1,0 +1,71 @@
+// Why a forecast is right. None of this is run by the program.
+part of outlook
+
+// A title stays safe if each medium that counted for it still does, at the same site.
+pub proof fn stays_safe(
+  rule: Rule,
+  copies: [Replica],
+  media: Map<Text, Medium>,
+  day: Date,
+  other_copies: [Replica],
+  other_media: Map<Text, Medium>,
+  other_day: Date,
+) {
+  require copies.size == other_copies.size
+  require every at, replica in copies {
+    if replica.is_trusted(day) {
+      other_copies[at].is_trusted(other_day) and other_copies[at].medium == replica.medium
+    }
+  }
+
+  require every name: Text { media.get(name)?.site == other_media.get(name)?.site }
+  claim if is_safe(rule, copies, media, day) { is_safe(rule, other_copies, other_media, other_day) }
+
+  fewer = trusted_media(copies, day)
+  more = trusted_media(other_copies, other_day)
+  prove every name: Text {
+    if fewer.has(name) { more.has(name) }
+  }
+
+  pigeonhole(fewer.keys(), name => name, more.keys())
+  prove every site: Text {
+    if sites_of(fewer, media).has(site) { sites_of(more, other_media).has(site) }
+  }
+
+  pigeonhole(sites_of(fewer, media).keys(), site => site, sites_of(more, other_media).keys())
+}
+
+proof fn reading_more_is_no_worse(outlook: Outlook, archive: Archive, fewer: [Text], more: [Text]) {
+  require every medium in fewer { more.has(medium) }
+  claim every name: Text {
+    if outlook.would_be_short(archive, name, more) { outlook.would_be_short(archive, name, fewer) }
+  } by {
+    if archive.titles.get(name) is some(title) {
+      stays_safe(
+        title.rule,
+        outlook.supposing(title.lineage.copies, fewer),
+        archive.media,
+        outlook.through,
+        outlook.supposing(title.lineage.copies, more),
+        archive.media,
+        outlook.through,
+      )
+    }
+  }
+}
+
+pub proof fn holds_if_it_has_titles(archive: Archive, name: Str) {
+  claim archive.holds(:all_on(name))
+    == (archive.media.get(name) is some(medium) and not medium.titles.is_empty())
+
+  if archive.media.get(name) is some(medium) and not medium.titles.is_empty() {
+    title = medium.titles.keys()[0]
+    prove medium.titles.has(title) and has_copy_on(archive.copies(title), name)
+    found =
+      archive.copies(title).find_where(replica => replica.medium == name and replica.fate is :held)
+    if found is some(at) {
+      id = CopyId { title, at }
+      prove archive.is_named(:all_on(name), id.title, id.at)
+    }
+  }
+}
