@@ -1,8 +1,11 @@
 // Says which media to read first, and what that would leave short.
+part proofs/logging_readings
+
 import time { Date }
-import ./archive { Archive }
-import ./events { Problem }
-import ./outlook { Forecast, Outlook, holds_if_it_has_titles }
+import ./archive { Archive, is_safe }
+import ./events { Problem, Target }
+import ./lineage { has_copy_on }
+import ./outlook { Forecast, Outlook, holds_if_it_has_titles, stays_safe }
 import ./reading_order { Reading }
 
 pub type Limit = Int where it >= 1
