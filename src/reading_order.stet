@@ -26,6 +26,16 @@ fn Need.after(self, gain: Gain) -> Need {
 
 fn Need.is_helped_by(self, gain: Gain) -> Bool { @has_no_copy or @after(gain).gap() < @gap() }
 
+// A medium that doesn't help a title won't help after another is read, whether or not that one
+// takes its site. So a score can only fall.
+pub proof fn help_never_starts(need: Need, taken: Gain, offered: Gain) {
+  require need.copies >= 0, need.sites >= 0, need.required_sites >= 0
+  require need.required_sites > 0 or (taken != :required_site and offered != :required_site)
+
+  claim need.is_helped_by(offered)
+    or not (need.after(taken).is_helped_by(offered) or need.after(taken).is_helped_by(:extra_copy))
+}
+
 fn gain_at(site: Str, rule: Rule, coverage: Coverage) -> Gain {
   if coverage.sites.has(site) { return :extra_copy }
   if rule.required_sites.has(site) { :required_site } else { :new_site }
