@@ -32,7 +32,6 @@ fn choose_and_discard(edit archive: Archive, request: Request, day: Date) {
 
   targets: List<Target> = [:all_on(medium)]
   prove every name: Text { not archive.would_be_short(targets, name, day) } by {
-    prove not answer.forecast.short_with.has(name)
     if archive.titles.get(name) is some(title) {
       left = archive.copies_without(targets, name)
       stays_safe(title.rule, left, archive.media, answer.through, left, archive.media, day)

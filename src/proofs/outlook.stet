@@ -28,10 +28,6 @@ pub proof fn stays_safe(
   }
 
   pigeonhole(fewer.keys(), name => name, more.keys())
-  prove every site: Text {
-    if sites_of(fewer, media).has(site) { sites_of(more, other_media).has(site) }
-  }
-
   pigeonhole(sites_of(fewer, media).keys(), site => site, sites_of(more, other_media).keys())
 }
 
