@@ -2,7 +2,7 @@
 
 A library, with a small command, that replays an archive's log of copies, checks and tape migrations
 into how safely each title is held. It ranks the endangered titles, lists the checks and copies that
-they need, and decides whether an old copy may be discarded.
+they need, says which media to read first, and decides whether an old copy may be discarded.
 
 ## Running it
 
@@ -13,6 +13,8 @@ they need, and decides whether an old copy may be discarded.
     health status                     # rank the endangered titles
     health plan                       # list the checks and copies that they need
     health plan --on 2030-01-01       # the same, if nothing is checked until then
+    health mounts --limit 10          # say which tapes to read first
+    health mounts --free T1           # say which to read so that T1 can go
     health show coronation            # list one title's copies
     health discard T1 --dry-run       # may this whole tape go? (No, and it says why.)
     health discard great-storm@T1     # if this copy may go, add a line to the log
@@ -38,6 +40,43 @@ until checked.
 The exit code is 0 if all is well, 1 for an endangered title or a refused discard, 2 for bad input,
 a file that can't be read or saved or a log that changed during a discard, and 3 if the output was
 lost.
+
+## Which media to read
+
+`mounts [--on DATE] [--through DATE] [--site SITE] [--limit N] [--free MEDIUM]` writes no file. On
+2027-01-08, it prints:
+
+    Media to read on 2027-01-08: 3
+
+    order  medium  site    rescues  helps
+        1  T3      vault         1      2
+        2  T1      london        0      2
+        3  N1      london        0      1
+
+    Titles short on 2027-01-08: 3 without these readings, 2 with them
+
+    Reading alone can't mend:
+      coronation would lack 1 copy
+      cup-final would lack 1 copy, 1 site, required site vault
+
+A *reading* is a `passed MEDIUM` on the report's day, so it clears lapsed and suspect copies, and
+mends no damaged one. It *rescues* a title that gains its only trusted copy. It *helps* a title if it
+rescues it or narrows its *gap*, which is the largest of the numbers of copies, sites and required
+sites that it lacks. Next in the list is the medium that rescues the most titles, then the one that
+helps the most, and then the first by name. Each row supposes that those above it passed, and the list
+ends when no reading helps. The last part has the titles that would be short even if every medium
+were read, whatever `--site` and `--limit` say.
+
+| Option | Meaning |
+|-|-|
+| `--through DATE` | judges the titles on this day, and not the report's. A reading is no use if the next check would be due before then |
+| `--site SITE` | lists only media that are now there. Copies elsewhere still count |
+| `--limit N` | stops after N media |
+| `--free MEDIUM` | prepares to discard it: only its titles are judged, its own copies count for nothing, and it's never listed |
+
+The exit code is 1 if a judged title is short without the readings. It's 2 for a `--through` before
+the report's day, an unknown site, a limit that isn't a whole number from 1 up, or a `--free` that
+isn't a medium that holds copies.
 
 ## The policy
 
@@ -104,6 +143,7 @@ Every module in src/ but main.stet is free of files and clocks. From a module be
     import time { Date }
     import ./event_log
     import ./health
+    import ./mounts
     import ./plan
     import ./policy { Policy }
 
@@ -112,6 +152,10 @@ Every module in src/ but main.stet is free of files and clocks. From a module be
       archive.record(today, :passed(:all_on("T3")))
       for entry in health.endangered(archive) {
         Console.print("{entry.title}: {plan.for_title(archive, entry.title).checks.size} to check")
+      }
+
+      for reading in mounts.choose(archive, mounts.Request { free: "T1" }).readings {
+        Console.print("read {reading.medium} at {reading.site}")
       }
 
       archive.discard(today, [:all_on("T1")])  // Fails with Refused, which lists the shortfalls.
@@ -149,6 +193,12 @@ Every module in src/ but main.stet is free of files and clocks. From a module be
   of its own, at the planned site, that isn't failed and that the plan doesn't already count on, and
   that no check would be due after the year 9999. An outside source is asked for only if every copy
   is damaged or gone.
+- **Readings.** `mounts.choose` rejects just a past day, an unknown site, or a medium to free that
+  holds nothing. It keeps to the site and the limit, and never lists the medium to free. Every listed
+  reading can be recorded, and once they all are, the judged titles that are short on the `--through`
+  day are just those that it said. If `--free` left none, that medium's discard is then allowed on any
+  day from the report's to that one. It also names just the judged titles that are short with no
+  reading, and just those that would be if every medium were read. Which media it picks is only tested.
 
 The proofs are about calls that finish, so they don't rule out a panic or running out of memory.
 Apart from a discard's line, they start from a policy and events that have been read, and stop
@@ -162,6 +212,10 @@ is only tested:
 - That the printed plan says what was planned. Its text is carried out on those histories, under
   generated rules.
 - That a plan has no step to spare, and which checks it prefers.
+- The order of the readings and their counts, that each helps a title at its turn, and that with no
+  `--site` or `--limit` they leave short only what reading can't mend. Also the order of those titles,
+  and how much they would lack. All of that is compared with a slow model on generated archives, and
+  the readings are then added to the log's text.
 - Reading the policy, ties and the count of unproven copies in the ranking, how much a ranked or
   refused title is said to lack, the rest of the printed text, and the exit codes.
 - That the command asks about the right copies on the right day, and adds the right line if that's
@@ -175,3 +229,7 @@ A million titles with three copies each take about 2 seconds and 850 MB, even if
 through one disk. Time grows with the square of the number of copies that one title has had: 1,000
 titles that were each copied and discarded 520 times take 10 seconds. Migrating back and forth with
 no discard multiplies the copies, and 16 round trips of one title take 600 MB.
+
+On a million titles and 30,000 tapes, a third of them overdue, `mounts` takes about as long as
+`status`. If each title's tapes are picked at random, `status` takes 4 to 6 seconds, and `mounts` up to
+1.7 times that.
