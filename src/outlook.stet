@@ -139,6 +139,8 @@ pub fn Outlook.forecast(self, archive: Archive, media: [Text]) -> Forecast {
   chosen = Set.of(media)
   everything = @readable_media(archive)
   var forecast = Forecast {}
+
+  // Each Set stands for its list, and a title that is safe with fewer readings is safe with more.
   spec all_media = @all_readable(archive)
   proof reading_more_is_no_worse(self, archive, [], nothing.keys())
   proof reading_more_is_no_worse(self, archive, nothing.keys(), [])
