@@ -23,6 +23,8 @@
     mend.
 12. If `mounts --free` leaves no title short, then once its readings are logged, that medium's discard
     is allowed on any day from the report's to the `--through` day, if nothing else happens.
+13. After `passed MEDIUM except COPY...`, no copy that it names is counted, and every other undamaged
+    copy on that medium is trusted. If it's rejected, it changes nothing.
 
 ## Other rules
 - A location rule is a least number of different sites, and a list of sites that must each hold a
@@ -44,6 +46,12 @@
 - `failed MEDIUM` damages every copy that it has held since its last `passed MEDIUM`, even one that
   is gone. To blame only some copies, log `failed TITLE@MEDIUM` for each.
 - Doubt stops at a copy that has passed its own check, and never reaches a source or a sibling.
+- A copy named after `except` hasn't passed that reading, so its doubt goes back to its last pass
+  before it (rule 3). The medium's other copies pass before that doubt is cast, so it stops at them.
+- `passed MEDIUM except COPY...` is a `passed MEDIUM` as far as a later `failed MEDIUM` goes, which
+  doesn't reach the copies that were gone by then.
+- It may name every undamaged copy, if it leaves out a damaged one that the medium holds. The library
+  rejects it if it names no copy, as the log does.
 - Losing a medium is final, and casts no doubt. A failure may still be logged for a lost or discarded
   copy or medium, and does cast doubt.
 - Ties in the ranking go to the title with fewer unproven copies, then to the one that lacks more,
