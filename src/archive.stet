@@ -291,6 +291,23 @@ fn Archive.record_failure(edit self, target: Target) {
   }
 
   failed = @find_blamed(target)
+  @damage_copies(failed)
+  if target is :all_on(medium) {
+    prove every title: Text {
+      every at, replica in @copies(title) {
+        if replica.medium == medium and replica.fate is :held {
+          failed.has(CopyId { title, at }) and replica.condition is :damaged
+        }
+      }
+    }
+
+    @media[medium].has_failed = true
+  }
+}
+
+// Marks these copies as damaged, and casts doubt on those that may share their damage.
+fn Archive.damage_copies(edit self, failed: [CopyId]) {
+  spec before = old self
   for done, id in failed {
     invariant every title: Text {
       now = @copies(title)
@@ -304,18 +321,6 @@ fn Archive.record_failure(edit self, target: Target) {
     }
 
     @titles[id.title].lineage.record_failure(id.at)
-  }
-
-  if target is :all_on(medium) {
-    prove every title: Text {
-      every at, replica in @copies(title) {
-        if replica.medium == medium and replica.fate is :held {
-          failed.has(CopyId { title, at }) and replica.condition is :damaged
-        }
-      }
-    }
-
-    @media[medium].has_failed = true
   }
 }
 
