@@ -119,7 +119,8 @@ pub fn Archive.record(edit self, date: Date, event: Event) {
     :medium(name, kind, site) => @add_medium(name, kind, site)
     :ingested(title, medium) => @ingest(date, title, medium)
     :copied(source, to) => @duplicate(date, :one(source), to)
-    :passed(target) => @record_pass(date, target)
+    :passed(target) => @record_pass(date, target, skipped: Set())
+    :passed_except(medium, failed) => @record_pass_except(date, medium, failed)
     :failed(target) => @record_failure(target)
     :moved(medium, site) => @move(medium, site)
     :migrated(from, to) => @migrate(date, from, to)
@@ -244,13 +245,15 @@ fn Archive.duplicate(edit self, date: Date, sources: Target, to: Str) {
   }
 }
 
-fn Archive.record_pass(edit self, date: Date, target: Target) {
+fn Archive.record_pass(edit self, date: Date, target: Target, skipped: Set<CopyId>) {
   spec before = old self
   claim succeeds == (before.holds(target) and before.due(target.medium(), date) is not none)
   claim if succeeds { @has_titles_of(before) } else { identical(self, before) }
   claim if succeeds { before.adds_departures(passed_medium(:passed(target)), self) }
   claim if succeeds and before.due(target.medium(), date) is some(day) {
-    every title: Text { before.is_after_pass(target, day, title, @copies(title)) }
+    every title: Text {
+      before.is_after_pass(target, skipped.keys(), day, title, @copies(title))
+    }
   }
 
   due = @medium(target.medium()).next_check(date)
@@ -260,6 +263,7 @@ fn Archive.record_pass(edit self, date: Date, target: Target) {
       was = before.copies(title)
       @copies(title).size == was.size and every at, replica in was {
         if ids[..done].has(CopyId { title, at })
+            and not skipped.has(CopyId { title, at })
             and (target is :one(_) or replica.condition != :damaged) {
           @copies(title)[at].is_renewal_of(replica, due, was.size)
         } else {
@@ -268,6 +272,7 @@ fn Archive.record_pass(edit self, date: Date, target: Target) {
       }
     }
 
+    if skipped.has(id) { continue }
     edit lineage = @titles[id.title].lineage
 
     // A routine check of a whole tape mustn't quietly overrule a known failure.
@@ -279,6 +284,15 @@ fn Archive.record_pass(edit self, date: Date, target: Target) {
     @media[medium].departed.clear()
     @media[medium].has_failed = false
   }
+}
+
+fn Archive.record_pass_except(edit self, date: Date, medium: Str, names: [CopyName]) {
+  failed = @find_excepted(medium, names)
+
+  // The bad copies get no pass, since that would vouch for the copies already made from them. The
+  // good ones get theirs first, so that doubt stops at them.
+  @record_pass(date, :all_on(medium), skipped: failed)
+  @damage_copies(failed.keys())
 }
 
 fn Archive.record_failure(edit self, target: Target) {
@@ -593,6 +607,20 @@ fn Archive.find_blamed(self, target: Target) -> List<CopyId> {
       blamed
     }
   }
+}
+
+// The copies that these names stand for. They have to be some, but not all, of those on the medium.
+fn Archive.find_excepted(self, medium: Str, names: [CopyName]) -> Set<CopyId> {
+  held = @find_held(:all_on(medium))
+  if names.is_empty() { fail Problem.no_copy_excepted }
+  var excepted = Set<CopyId>()
+  for name in names {
+    if name.medium != medium { fail Problem.copy_is_not_on(name, medium) }
+    excepted.extend(@find_held(:one(name)))
+  }
+
+  if held.all(id => excepted.has(id)) { fail Problem.every_copy_excepted(medium) }
+  excepted
 }
 
 fn Archive.find_all_held(self, targets: [Target]) -> List<CopyId> {

@@ -111,3 +111,29 @@ test "a logged discard is judged on its own date, not the last event's or the re
   expected: List<Text> = if is_breach { ["2026-01-02 storm"] } else { [] }
   expect archive.breaches.map(breach => "{breach.date} {breach.title}") == expected
 }
+
+test "a reading with a bad file is one event" {
+  var archive = archive_after("ingested moon to D; ingested storm to D; copied moon@D to A")
+  archive.record(today, :passed_except("D", [CopyName { title: "moon", medium: "D" }]))
+  expect archive.standings() == [:damaged, :suspect]
+  expect archive.standings("storm") == [:trusted]
+}
+
+test "a reading with bad files changes nothing if it's rejected" {
+  moon = CopyName { title: "moon", medium: "D" }
+  storm = CopyName { title: "storm", medium: "D" }
+  play = CopyName { title: "play", medium: "D" }
+  elsewhere = CopyName { title: "moon", medium: "A" }
+  later = Date { year: 2026, month: 1, day: 1 }
+  last = Date { year: 9999, month: 12, day: 31 }
+
+  before = archive_after("ingested moon to D; ingested storm to D; copied moon@D to A")
+  var archive = copy before
+  expect archive.record(later, :passed_except("D", [])) fails :no_copy_excepted
+  expect archive.record(later, :passed_except("D", [moon, play])) fails :no_such_copy(_)
+  expect archive.record(later, :passed_except("D", [moon, elsewhere])) fails :copy_is_not_on(_, "D")
+  expect archive.record(later, :passed_except("D", [moon, storm])) fails :every_copy_excepted("D")
+  expect archive.record(day_one, :passed_except("D", [moon])) fails :out_of_order(_, _)
+  expect archive.record(last, :passed_except("D", [moon])) fails :due_beyond_calendar
+  expect archive == before
+}

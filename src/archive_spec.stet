@@ -33,6 +33,11 @@ pub spec fn Archive.is_named_by_any(self, targets: [Target], title: Str, at: Int
   any target in targets { @is_named(target, title, at) }
 }
 
+// Whether this copy is one of those named after `except`.
+pub spec fn Archive.is_excepted(self, names: [CopyName], title: Str, at: Int) -> Bool {
+  any name in names { @is_named(:one(name), title, at) }
+}
+
 // Whether some copy of this title is among the targets.
 pub spec fn Archive.is_touched(self, targets: [Target], title: Str) -> Bool {
   any at in 0..@copies(title).size { @is_named_by_any(targets, title, at) }

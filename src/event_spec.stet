@@ -10,12 +10,22 @@ pub spec fn Archive.accepts(self, date: Date, event: Event) -> Bool {
     :ingested(title, medium) => @titles.has(title) and @due(medium, date) is not none
     :copied(source, to) => @holds(:one(source)) and @due(to, date) is not none
     :passed(target) => @holds(target) and @due(target.medium(), date) is not none
+    :passed_except(medium, names) => @can_except(medium, names) and @due(medium, date) is not none
     :failed(target) => any id: CopyId { @is_blamed(target, id.title, id.at) }
     :moved(medium, site) => @has_medium(medium) and @policy.sites.has(site)
     :migrated(from, to) => from != to and @holds(:all_on(from)) and @due(to, date) is not none
     :lost(medium) => @has_medium(medium)
     :discarded(targets) => every target in targets { @holds(target) }
   }
+}
+
+// Whether these name some of the copies that a medium holds, but not all of them, and nothing else.
+pub spec fn Archive.can_except(self, medium: Str, names: [CopyName]) -> Bool {
+  names.size > 0
+    and (every name in names { name.medium == medium and @holds(:one(name)) })
+    and any id: CopyId {
+      @is_named(:all_on(medium), id.title, id.at) and not @is_excepted(names, id.title, id.at)
+    }
 }
 
 pub spec fn Archive.has_medium(self, name: Str) -> Bool {
@@ -50,7 +60,9 @@ pub spec fn Archive.is_outcome(self, date: Date, event: Event, title: Str, now: 
     :migrated(from, to) =>
       @due(to, date) is some(due) and @is_after_copying(:all_on(from), to, due, title, now)
     :passed(target) =>
-      @due(target.medium(), date) is some(due) and @is_after_pass(target, due, title, now)
+      @due(target.medium(), date) is some(due) and @is_after_pass(target, [], due, title, now)
+    :passed_except(medium, names) =>
+      @due(medium, date) is some(due) and @is_after_pass_except(medium, names, due, title, now)
     :failed(target) => @is_after_failure(target, title, now)
     :lost(medium) => @is_after_loss(medium, title, now)
     :discarded(targets) => now == @copies_without(targets, title)
@@ -81,21 +93,45 @@ pub spec fn Archive.is_after_copying(
     }
 }
 
-// The named copies are trusted until they're due, except that a whole medium's pass leaves a
-// damaged copy alone.
+// The named copies that aren't skipped are trusted until they're due, except that a whole medium's
+// pass leaves a damaged copy alone.
 pub spec fn Archive.is_after_pass(
   self,
   target: Target,
+  skipped: [CopyId],
   due: Date,
   title: Str,
   now: [Replica],
 ) -> Bool {
   was = @copies(title)
   now.size == was.size and every at, replica in was {
-    if @is_named(target, title, at) and (target is :one(_) or replica.condition != :damaged) {
+    if @is_named(target, title, at)
+        and not skipped.has(CopyId { title, at })
+        and (target is :one(_) or replica.condition != :damaged) {
       now[at].is_renewal_of(replica, due, was.size)
     } else {
       now[at] == replica
+    }
+  }
+}
+
+// The medium's other undamaged copies pass. The excepted ones are damaged, with no new pass, and
+// those that may share their damage are suspect.
+pub spec fn Archive.is_after_pass_except(
+  self,
+  medium: Str,
+  names: [CopyName],
+  due: Date,
+  title: Str,
+  now: [Replica],
+) -> Bool {
+  was = @copies(title)
+  now.size == was.size and every at, replica in was {
+    has_failed = @is_excepted(names, title, at)
+    if @is_named(:all_on(medium), title, at) and not has_failed and replica.condition != :damaged {
+      now[at].is_renewal_of(replica, due, was.size)
+    } else {
+      now[at] == after_failure(replica, has_failed, inherits_doubt(now, at))
     }
   }
 }
@@ -163,7 +199,7 @@ pub spec fn Archive.adds_departures(self, passed: Str?, after: Archive) -> Bool 
 }
 
 pub spec fn passed_medium(event: Event) -> Str? {
-  if event is :passed(:all_on(medium)) { medium } else { none }
+  if event is :passed(:all_on(medium)) | :passed_except(medium, _) { medium } else { none }
 }
 
 // Whether `now` is this medium after the event. Only a move changes its site, only a loss loses it,
@@ -186,7 +222,7 @@ pub spec fn Archive.is_medium_after(self, event: Event, name: Str, now: Medium?)
     and medium.is_lost == (was.is_lost or (event is :lost(lost) and lost == name))
     and medium.has_failed == match event {
       :failed(:all_on(checked)) if checked == name => true
-      :passed(:all_on(checked)) if checked == name => false
+      :passed(:all_on(checked)) | :passed_except(checked, _) if checked == name => false
       else => was.has_failed
     }
 }
@@ -212,7 +248,12 @@ pub spec fn Archive.explains_trust(
   replica: Replica,
 ) -> Bool {
   if @copies(title).get(at) is some(was) {
-    return was.is_trusted(date) or (event is :passed(target) and @is_named(target, title, at))
+    return was.is_trusted(date) or match event {
+      :passed(target) => @is_named(target, title, at)
+      :passed_except(medium, names) =>
+        @is_named(:all_on(medium), title, at) and not @is_excepted(names, title, at)
+      else => false
+    }
   }
 
   from = replica.source else return event is :ingested(_, _)

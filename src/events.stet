@@ -8,6 +8,7 @@ pub type Event =
   | ingested(title: Text, medium: Text)  // a copy arrived from outside the archive
   | copied(source: CopyName, to: Text)
   | passed(Target)
+  | passed_except(medium: Text, failed: List<CopyName>)  // one reading, with some bad files
   | failed(Target)
   | moved(medium: Text, site: Text)
   | migrated(from: Text, to: Text)  // everything on a medium was copied, and the old copies remain
@@ -67,6 +68,9 @@ pub type Problem =
   | no_such_copy(CopyName)
   | ambiguous_copy(CopyName)
   | copy_is_gone(CopyName)
+  | copy_is_not_on(CopyName, medium: Text)
+  | no_copy_excepted
+  | every_copy_excepted(medium: Text)
   | medium_is_empty(Text)
   | medium_is_lost(Text)
   | migrated_to_itself(Text)
@@ -81,6 +85,9 @@ pub Problem is Shown {
       :no_such_copy(name) => "there is no copy {name}"
       :ambiguous_copy(name) => "{name} could be several copies: add a number, as in {name}:2"
       :copy_is_gone(name) => "{name} has been lost or discarded"
+      :copy_is_not_on(name, medium) => "{name} isn't a copy on {medium}"
+      :no_copy_excepted => "except needs at least one copy"
+      :every_copy_excepted(medium) => "that is every copy on {medium}: write failed {medium}"
       :medium_is_empty(medium) => "{medium} holds no copies"
       :medium_is_lost(medium) => "{medium} has been lost"
       :migrated_to_itself(medium) => "{medium} can't be migrated to itself"

@@ -178,6 +178,8 @@ fn spell(event: Event) -> Text {
     :ingested(title, medium) => "ingested {title} to {medium}"
     :copied(source, to) => "copied {source} to {to}"
     :passed(target) => "passed {target}"
+    :passed_except(medium, failed) =>
+      "passed {medium} except " + failed.map(name => name.text()).join(" ")
     :failed(target) => "failed {target}"
     :moved(medium, site) => "moved {medium} to {site}"
     :migrated(from, to) => "migrated {from} to {to}"
