@@ -193,6 +193,8 @@ fn parse_event(words: [Str]) -> Event {
     ["ingested", title, "to", medium] => :ingested(title, medium)
     ["copied", source, "to", medium] => :copied(parse_copy(source), medium)
     ["passed", target] => :passed(parse_target(target))
+    ["passed", medium, "except", _, ..] if not medium.has('@') =>
+      :passed_except(parse_name(medium), words[3..].map(parse_copy))
     ["failed", target] => :failed(parse_target(target))
     ["moved", medium, "to", site] => :moved(medium, site)
     ["migrated", from, "to", to] => :migrated(from, to)
@@ -207,7 +209,7 @@ table Verb  | operands: Str {
   medium    | "NAME KIND at SITE"
   ingested  | "TITLE to MEDIUM"
   copied    | "TITLE@MEDIUM to MEDIUM"
-  passed    | "[TITLE@]MEDIUM"
+  passed    | "[TITLE@]MEDIUM, or passed MEDIUM except TITLE@MEDIUM..."
   failed    | "[TITLE@]MEDIUM"
   moved     | "MEDIUM to SITE"
   migrated  | "MEDIUM to MEDIUM"

@@ -182,3 +182,72 @@ test "blank lines and comments count toward a bad line's number" {
     ..,
   }
 }
+
+test "an excepted copy stays damaged until its own check, and the medium's others pass" {
+  events = "ingested moon to A; ingested storm to A; ingested play to B; failed B; migrated B to A"
+    + "; failed storm@A; passed A except moon@A"
+  expect standings(events) == [:damaged]
+  expect standings(events, "storm") == [:damaged]
+  expect standings(events, "play") == [:damaged, :trusted]
+  expect standings("{events}; passed A; passed A except storm@A") == [:damaged]
+  expect standings("{events}; passed moon@A") == [:trusted]
+}
+
+test "an excepted copy casts doubt back to its last pass before that reading" {
+  events = "ingested moon to A; ingested storm to A; copied moon@A to B; passed A"
+    + "; copied moon@A to C; copied moon@C to V; passed A except moon@A"
+  expect standings(events) == [:damaged, :trusted, :suspect, :suspect]
+}
+
+test "doubt stops at a copy that passed in the same reading" {
+  events = "ingested storm to A; ingested moon to A; copied moon@A to A; copied moon@A:2 to B"
+  expect standings("{events}; passed A except moon@A:1") == [:damaged, :trusted, :trusted]
+  both = each("moon@A:1 moon@A:2", "moon@A:2 moon@A:1")
+  expect standings("{events}; passed A except {both}") == [:damaged, :damaged, :suspect]
+}
+
+test "a reading with bad files is a pass of the medium as a whole" {
+  reading = "ingested storm to A; ingested play to A; passed A except play@A"
+  expect standings("ingested moon to A; failed A; {reading}; ingested moon to A")
+    == [:damaged, :trusted]
+  expect standings("ingested moon to A; migrated A to B; discarded A; {reading}; failed A")
+    == [:discarded, :trusted]
+}
+
+test "except is still a name for a title or a medium" {
+  events = "title except news; medium except tape at leeds; ingested except to except"
+    + "; ingested moon to except; passed except; passed except@except"
+  expect standings(events, "except") == [:trusted]
+  expect standings("{events}; passed except except except@except", "except") == [:damaged]
+}
+
+test "a mistake in a reading with bad files is reported with its line" {
+  forms = "expected passed [TITLE@]MEDIUM, or passed MEDIUM except TITLE@MEDIUM..."
+  (event, reason) = each(
+    ("passed A except", forms),
+    ("passed A except # moon@A", forms),
+    ("passed A but moon@A", forms),
+    ("passed storm@A:2 except moon@A", forms),
+    ("passed A except A", "expected a copy, as TITLE@MEDIUM"),
+    ("passed A except moon@A moon", "expected a copy, as TITLE@MEDIUM"),
+    ("passed A except mars@A", "there is no title called mars"),
+    ("passed A except play@A", "there is no copy play@A"),
+    ("passed A except moon@A moon@B", "moon@B isn't a copy on A"),
+    ("passed A except storm@A:1", "storm@A:1 has been lost or discarded"),
+    ("passed A except storm@A", "storm@A could be several copies: add a number, as in storm@A:2"),
+    ("passed A except storm@A:2 moon@A", "that is every copy on A: write failed A"),
+    ("passed B except moon@B moon@B:1", "that is every copy on B: write failed B"),
+    ("passed C except moon@C", "C has been lost"),
+    ("passed V except moon@V", "V holds no copies"),
+    ("passed Z except moon@Z", "there is no medium called Z"),
+  )
+  events = "ingested moon to A; migrated A to B; migrated A to C; lost C"
+    + "; ingested storm to A; discarded storm@A; ingested storm to A"
+  expect replayed(log_of("{events}; {event}")) fails BadLine { number: 17, .. }
+  expect complaint(log_of("{events}; {event}")) == reason
+}
+
+test "a reading needs just one copy that it doesn't name, even a damaged one" {
+  events = "ingested moon to A; ingested storm to A; failed storm@A"
+  expect standings("{events}; passed A except moon@A moon@A:1") == [:damaged]
+}
