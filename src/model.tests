@@ -41,6 +41,8 @@ pub type Step =
   | duplicate(u8, Tape)
   | check(u8, passes: Bool)
   | check_tape(Tape, passes: Bool)
+  // a copy's tape passes, but for it and one that the tape has held
+  | pass_except(u8, neighbor: u8)
   | move(Tape, Site)
   | migrate(Tape, Tape)
   | lose(Tape)
@@ -226,6 +228,20 @@ fn Trial.discard(edit self, targets: [Target], ids: [Int], manner: Manner) {
   }
 }
 
+// It's one reading, so all of its checks have the same tick.
+fn Trial.pass_except(edit self, tape: Tape, bad: [Int]) {
+  past = @history
+  held = past.held_on(tape)
+  is_possible = bad.all(id => held.has(id)) and held.any(id => not bad.has(id))
+  if not @offer(:passed_except(tape.label, bad.map(id => past.name(id))), is_possible) { return }
+  @history.tape_checks.push(TapeCheck { tape, passed: true, tick: past.tick })
+  for id in held {
+    if not past.was_damaged(id, past.tick) { @history.add_check(id, not bad.has(id)) }
+  }
+
+  @history.outlived.extend(past.recently_on(tape).filter(id => not past.is_held(id)))
+}
+
 fn Trial.take_step(edit self, step: Step) {
   @history.tick += 1
   past = @history
@@ -257,6 +273,12 @@ fn Trial.take_step(edit self, step: Step) {
       if passes {
         @history.outlived.extend(recent.filter(id => not past.is_held(id)))
       }
+    }
+    :pass_except(pick, neighbor) => {
+      id = past.pick(pick)
+      tape = past.made[id].tape
+      neighbors = past.ids().filter(other => past.made[other].tape == tape)
+      @pass_except(tape, [id, neighbors[Int(neighbor) % neighbors.size]])
     }
     :move(tape, site) => if @offer(:moved(tape.label, site.name), not past.lost.has(tape)) {
       @history.moves.push((tape, site))
@@ -410,6 +432,30 @@ test "every order of three steps after a tape's failure matches the model" {
   for a in choices {
     for b in choices {
       for c in choices { _ = archive_after([:check_tape(:v, false), a, b, c]) }
+    }
+  }
+}
+
+test "every order of three steps around a reading with bad files matches the model" {
+  // A gets a second copy of moon, which is made from its first, and then copied to C.
+  second = u8(first_steps.size)
+  chain: List<Step> = [:duplicate(0, :a), :duplicate(second, :c)]
+  choices: List<Step> = [
+    :pass_except(0, 0),
+    :pass_except(second, 0),
+    :pass_except(second, 1),
+    :check(0, true),
+    :check_tape(:a, true),
+    :check_tape(:a, false),
+    :duplicate(0, :d),
+    :duplicate(1, :a),
+    :discard(0, 0, :logged),
+    :wait(:year),
+  ]
+
+  for a in choices {
+    for b in choices {
+      for c in choices { _ = archive_after(chain + [a, b, c]) }
     }
   }
 }
