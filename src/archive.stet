@@ -113,6 +113,14 @@ pub fn Archive.record(edit self, date: Date, event: Event) {
     }
   }
 
+  // After a reading, its bad files don't count, and nor does an unchecked copy that was made from
+  // one since it last passed. The medium's other undamaged copies do.
+  claim if succeeds and event is :passed_except(medium, names) {
+    every title: Text {
+      before.trusts_just_good_files(medium, names, date, title, @copies(title))
+    }
+  }
+
   @check_order(date)
   match event {
     :title(name, class) => @add_title(name, class)
@@ -287,6 +295,16 @@ fn Archive.record_pass(edit self, date: Date, target: Target, skipped: Set<CopyI
 }
 
 fn Archive.record_pass_except(edit self, date: Date, medium: Str, names: [CopyName]) {
+  spec before = old self
+  claim succeeds == (before.can_except(medium, names) and before.due(medium, date) is not none)
+  claim if succeeds { @has_titles_of(before) } else { identical(self, before) }
+  claim if succeeds { before.adds_departures(medium, self) }
+  claim if succeeds and before.due(medium, date) is some(day) {
+    every title: Text {
+      before.is_after_pass_except(medium, names, day, title, @copies(title))
+    }
+  }
+
   failed = @find_excepted(medium, names)
 
   // The bad copies get no pass, since that would vouch for the copies already made from them. The
@@ -322,19 +340,22 @@ fn Archive.record_failure(edit self, target: Target) {
 // Marks these copies as damaged, and casts doubt on those that may share their damage.
 fn Archive.damage_copies(edit self, failed: [CopyId]) {
   spec before = old self
+  claim before.is_after_damaging(failed, self)
+
   for done, id in failed {
-    invariant every title: Text {
-      now = @copies(title)
-      now.size == before.copies(title).size and every at, replica in before.copies(title) {
-        now[at] == after_failure(
-          replica,
-          failed[..done].has(CopyId { title, at }),
-          inherits_doubt(now, at),
-        )
-      }
-    }
+    invariant before.is_after_damaging(failed[..done], self)
 
     @titles[id.title].lineage.record_failure(id.at)
+  }
+}
+
+// Whether just these copies have become damaged, and just those in doubt have become suspect.
+spec fn Archive.is_after_damaging(self, failed: [CopyId], after: Archive) -> Bool {
+  every title: Text {
+    now = after.copies(title)
+    now.size == @copies(title).size and every at, replica in @copies(title) {
+      now[at] == after_failure(replica, failed.has(CopyId { title, at }), inherits_doubt(now, at))
+    }
   }
 }
 
@@ -611,6 +632,11 @@ fn Archive.find_blamed(self, target: Target) -> List<CopyId> {
 
 // The copies that these names stand for. They have to be some, but not all, of those on the medium.
 fn Archive.find_excepted(self, medium: Str, names: [CopyName]) -> Set<CopyId> {
+  claim succeeds == @can_except(medium, names)
+  claim if succeeds {
+    every id: CopyId { result.has(id) == @is_excepted(names, id.title, id.at) }
+  }
+
   held = @find_held(:all_on(medium))
   if names.is_empty() { fail Problem.no_copy_excepted }
   var excepted = Set<CopyId>()

@@ -259,3 +259,28 @@ pub spec fn Archive.explains_trust(
   from = replica.source else return event is :ingested(_, _)
   @copies(title).get(from) is some(source) and source.is_trusted(date)
 }
+
+// Whether the right copies count after a reading of this medium that found these ones bad.
+pub spec fn Archive.trusts_just_good_files(
+  self,
+  medium: Str,
+  names: [CopyName],
+  date: Date,
+  title: Str,
+  now: [Replica],
+) -> Bool {
+  was = @copies(title)
+  now.size == was.size and every at, replica in was {
+    if @is_excepted(names, title, at) {
+      not now[at].is_trusted(date)
+    } else if replica.medium == medium {
+      now[at].is_trusted(date) == (replica.fate is :held and replica.condition != :damaged)
+    } else if replica.source is some(from) and @is_excepted(names, title, from) {
+      not now[at].is_trusted(date)
+        or replica.copies_at_last_pass is not none
+        or (was[from].copies_at_last_pass is some(count) and at < count)
+    } else {
+      true
+    }
+  }
+}
