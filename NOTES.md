@@ -46,8 +46,8 @@
 - `failed MEDIUM` damages every copy that it has held since its last `passed MEDIUM`, even one that
   is gone. To blame only some copies, log `failed TITLE@MEDIUM` for each.
 - Doubt stops at a copy that has passed its own check, and never reaches a source or a sibling.
-- A copy named after `except` hasn't passed that reading, so its doubt goes back to its last pass
-  before it (rule 3). The medium's other copies pass before that doubt is cast, so it stops at them.
+- Doubt from a copy named after `except` stops at a copy that passed in that same reading, and so
+  doesn't reach the copies made from that one.
 - `passed MEDIUM except COPY...` is a `passed MEDIUM` as far as a later `failed MEDIUM` goes, which
   doesn't reach the copies that were gone by then.
 - It may name every undamaged copy, if it leaves out a damaged one that the medium holds. The library

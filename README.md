@@ -32,10 +32,10 @@ Only a **trusted** copy counts. It has **lapsed** once its check is overdue, is 
 share its source's damage or was written to a failed medium, and is **damaged** if it failed its own
 check. Lapsed and suspect copies are *unproven*.
 
-A medium is *failed* from `failed MEDIUM` until the next `passed MEDIUM`. Emptying it doesn't end
-that, and a check that names one copy neither starts nor ends it. An empty medium can't pass, so
-write to it first. **A plan's new copies mustn't go on a failed medium,** where they wouldn't count
-until checked.
+A medium is *failed* from `failed MEDIUM` until the next `passed MEDIUM`, with or without `except`.
+Emptying it doesn't end that, and a check of just one copy neither starts nor ends it. An empty medium
+can't pass, so write to it first. **A plan's new copies mustn't go on a failed medium,** where they
+wouldn't count until checked.
 
 The exit code is 0 if all is well, 1 for an endangered title or a refused discard, 2 for bad input,
 a file that can't be read or saved or a log that changed during a discard, and 3 if the output was
@@ -97,6 +97,7 @@ begins with `#` starts a comment.
 | `copied COPY to MEDIUM` | a copy was made from another |
 | `migrated MEDIUM to MEDIUM` | everything on a medium was copied, and the old copies remain |
 | `passed TARGET`, `failed TARGET` | the result of an integrity check |
+| `passed MEDIUM except COPY...` | one reading of a medium, in which these copies failed and the rest passed |
 | `moved MEDIUM to SITE` | a medium changed sites |
 | `lost MEDIUM` | a medium is missing or destroyed |
 | `discarded TARGET...` | copies were discarded |
@@ -104,6 +105,19 @@ begins with `#` starts a comment.
 A COPY is `TITLE@MEDIUM`. Once a medium has held several copies of a title, they're `TITLE@MEDIUM:1`,
 `TITLE@MEDIUM:2` and so on. A TARGET is a COPY, or a MEDIUM for all the copies on it. Trust runs from
 the date of an `ingested` line, so give an old tape the date when it was written or last checked.
+
+### A reading with bad files
+
+    2027-01-08 passed T1 except coronation@T1 cup-final@T1
+
+Each named copy is damaged until it passes a check of its own. The rest is a `passed T1`: lapsed and
+suspect copies are trusted again, and damaged ones stay damaged. The line has to name at least one
+copy, only copies that the medium now holds, and not all of them, which is `failed T1`. It may name a
+copy twice, or one that's already damaged.
+
+**Write this, and not `passed T1` and then a `failed` line.** Those two say that the bad file passed
+and only then went bad, so they cast no doubt on the copies that were made from it earlier. The one
+line casts doubt back to the last check that the file did pass.
 
 ### Other programs that write the log
 
@@ -134,7 +148,8 @@ you know that the line is whole.
 This can't catch a partial line once an editor or another program has added a line end after it.
 Another event that's run on to it nearly always makes a bad line: keep that event when you mend it.
 But a blank line or a comment can make it read as the shorter discard. Nor does it catch any other
-event that was cut short, such as `failed T1` for `failed T12`.
+event that was cut short, such as `failed T1` for `failed T12`, or a `passed T1 except ...` that stops
+after `T1` or after one of its copies.
 
 ## The library
 
@@ -142,6 +157,7 @@ Every module in src/ but main.stet is free of files and clocks. From a module be
 
     import time { Date }
     import ./event_log
+    import ./events { CopyName }
     import ./health
     import ./mounts
     import ./plan
@@ -150,6 +166,7 @@ Every module in src/ but main.stet is free of files and clocks. From a module be
     pub fn retire_tape(policy_json: Str, log: Str, today: Date) {
       var archive = event_log.replay(Policy.parse(policy_json), log, today)
       archive.record(today, :passed(:all_on("T3")))
+      archive.record(today, :passed_except("T1", [CopyName { title: "coronation", medium: "T1" }]))
       for entry in health.endangered(archive) {
         Console.print("{entry.title}: {plan.for_title(archive, entry.title).checks.size} to check")
       }
@@ -173,9 +190,9 @@ Every module in src/ but main.stet is free of files and clocks. From a module be
 - **A line with no end.** A log is rejected if it ends in a well-formed discard with no comment and no
   line end. That any other last line may lack its end is only tested.
 - **Events.** `Archive.record` accepts just the events that are possible, and a rejected one changes
-  nothing. Each but a failure reaches just the copies that it names. A check gives the due date of
-  its medium's kind, and a migration puts one copy of each held copy on the new medium. A logged
-  discard is a breach just for the titles that it left short on its own date.
+  nothing. Each that reports no damage reaches just the copies that it names. A check gives the due
+  date of its medium's kind, and a migration puts one copy of each held copy on the new medium. A
+  logged discard is a breach just for the titles that it left short on its own date.
   [src/event_spec.stet](src/event_spec.stet) has the exact rules.
 - **Counting.** A medium counts once for a title if it holds a trusted copy, and otherwise not at
   all. A copy that is overdue, suspect, damaged, lost or discarded isn't trusted, and copying it
@@ -183,6 +200,10 @@ Every module in src/ but main.stet is free of files and clocks. From a module be
 - **Doubt.** A failure damages just the copy that it names, or every copy that the named medium has
   held since it last passed as a whole, even one that is gone. It makes suspect exactly the unchecked
   copies made from a damaged one since that last passed, and the unchecked copies of those.
+- **A reading with bad files.** It's accepted just if the medium could pass, and it names some but not
+  all of the copies that the medium holds, and no others. The named copies are then damaged, and every
+  other undamaged copy on the medium is trusted. Doubt goes back to each named copy's last pass before
+  that reading, as for a failure.
 - **Failed media.** Only a check of a whole medium fails or clears it. A copy that's ingested,
   copied or migrated to a failed one starts suspect, and no copy on it is trusted unless it has
   passed a check.
@@ -233,3 +254,6 @@ no discard multiplies the copies, and 16 round trips of one title take 600 MB.
 On a million titles and 30,000 tapes, a third of them overdue, `mounts` takes about as long as
 `status`. If each title's tapes are picked at random, `status` takes 4 to 6 seconds, and `mounts` up to
 1.7 times that.
+
+With a million titles on one tape, and a reading that names half of them as bad, `status` takes under
+4 seconds.
