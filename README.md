@@ -184,22 +184,22 @@ Every module in src/ but main.stet is free of files and clocks. From a module be
   Otherwise it refuses just when a title that loses a copy would lack the trusted copies or sites
   that its class asks for, and names just those titles. If it's allowed, the named copies go and no
   other copy changes. If it isn't, nothing changes.
-- **A discard's line.** Given a log that replays, `event_log.with_discard` allows just the same
-  discards. The log that it returns begins with the old one. Replayed that day, it's accepted, and
-  has the same copies with just the named ones discarded, and no new breach.
+- **A discard's line.** On a valid log, `event_log.with_discard` allows just the same discards, and
+  returns the old log with more added. Read back on that day, the new log is valid, and just the named
+  copies have gone. It has no new *breach*, which is a logged discard that left a title short.
 - **A line with no end.** A log is rejected if it ends in a well-formed discard with no comment and no
-  line end. That any other last line may lack its end is only tested.
+  line end. That other events may lack their line end is only tested.
 - **Events.** `Archive.record` accepts just the events that are possible, and a rejected one changes
-  nothing. Each that reports no damage reaches just the copies that it names. A check gives the due
-  date of its medium's kind, and a migration puts one copy of each held copy on the new medium. A
-  logged discard is a breach just for the titles that it left short on its own date.
-  [src/event_spec.stet](src/event_spec.stet) has the exact rules.
+  nothing. Unless an event reports damage, it changes only the copies that it names. A copy that passes
+  is next due after the interval for its kind of medium. A migration copies everything that the old
+  medium holds, once each. A logged discard is a breach for just the titles that lost a copy and were
+  then short, on its own date. [src/event_spec.stet](src/event_spec.stet) has the exact rules.
 - **Counting.** A medium counts once for a title if it holds a trusted copy, and otherwise not at
   all. A copy that is overdue, suspect, damaged, lost or discarded isn't trusted, and copying it
   doesn't make one that is. Only its own check restores trust, and a lost or discarded copy stays gone.
 - **Doubt.** A failure damages just the copy that it names, or every copy that the named medium has
-  held since it last passed as a whole, even one that is gone. It makes suspect exactly the unchecked
-  copies made from a damaged one since that last passed, and the unchecked copies of those.
+  held since it last passed as a whole, even one that is gone. A copy then becomes suspect just if
+  it has never passed a check, and was made from a damaged or suspect copy since that one last passed.
 - **A reading with bad files.** It's accepted just if the medium could pass, and it names some but not
   all of the copies that the medium holds, and no others. The named copies are then damaged, and every
   other undamaged copy on the medium is trusted. Doubt goes back to each named copy's last pass before
@@ -216,17 +216,19 @@ Every module in src/ but main.stet is free of files and clocks. From a module be
   is damaged or gone.
 - **Readings.** `mounts.choose` rejects just a past day, an unknown site, or a medium to free that
   holds nothing. It keeps to the site and the limit, and never lists the medium to free. Every listed
-  reading can be recorded, and once they all are, the judged titles that are short on the `--through`
-  day are just those that it said. If `--free` left none, that medium's discard is then allowed on any
-  day from the report's to that one. It also names just the judged titles that are short with no
-  reading, and just those that would be if every medium were read. Which media it picks is only tested.
+  reading can be recorded. Which media it picks is only tested.
+- **What the readings would mend.** `mounts.choose` is right about which titles would be short on the
+  `--through` day: with no readings, with the listed ones, and if every medium were read. With `--free`,
+  that's about the medium's own titles. If the listed readings leave none of those short, then once
+  they're recorded, the medium may be discarded on any day from the report's to the `--through` day.
+- **Writing the log.** Only the `discard` command writes a file, and it only appends: nothing is
+  replaced, cut or written over. A dry run writes nothing. Any other discard succeeds only after a
+  write and then a sync have succeeded. What it writes, and that a refused discard writes nothing, are
+  only tested.
 
 The proofs are about calls that finish, so they don't rule out a panic or running out of memory.
-Apart from a discard's line, they start from a policy and events that have been read, and stop
-before anything is printed. The compiler checks that only `discard` writes a file, and that it only
-appends: nothing is replaced, cut or written over. It's proved that it writes nothing once
-`--dry-run` has been read, and otherwise succeeds only after a write and then a sync have. The rest
-is only tested:
+Apart from a discard's line, they start once the options, the policy and the events have been read,
+and they stop before anything is printed. These things are only tested too:
 
 - That a log's text is read as the events that it means. Generated histories go both through the
   library and through the text, and are compared with a slow model.
@@ -239,17 +241,21 @@ is only tested:
   the readings are then added to the log's text.
 - Reading the policy, ties and the count of unproven copies in the ranking, how much a ranked or
   refused title is said to lack, the rest of the printed text, and the exit codes.
-- That the command asks about the right copies on the right day, and adds the right line if that's
-  allowed. Also that two discards at once take turns, that it notices a line added while it decides,
-  and what a crash or a failing disk leaves.
+- That `discard` asks about the right copies on the right day, and notices a line added while it
+  decides. Also that two discards at once take turns, and what a crash or a failing disk leaves.
 - That a log which stops at any byte of a discard's line is rejected, with that line's number.
 
 That the policy lists enough sites for its classes is checked at run time, as it's read.
 
+## Time and memory
+
 A million titles with three copies each take about 2 seconds and 850 MB, even if they all came in
-through one disk. Time grows with the square of the number of copies that one title has had: 1,000
-titles that were each copied and discarded 520 times take 10 seconds. Migrating back and forth with
-no discard multiplies the copies, and 16 round trips of one title take 600 MB.
+through one disk. That's with few checks in the log. Each check of all those copies adds about 0.7
+seconds, so ten years of weekly checks take 6 minutes.
+
+Time grows with the square of the number of copies that one title has had: 1,000 titles that were
+each copied and discarded 520 times take 10 seconds. Migrating back and forth with no discard
+multiplies the copies, and 16 round trips of one title take 600 MB.
 
 On a million titles and 30,000 tapes, a third of them overdue, `mounts` takes about as long as
 `status`. If each title's tapes are picked at random, `status` takes 4 to 6 seconds, and `mounts` up to
