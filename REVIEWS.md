@@ -1,5 +1,97 @@
 # Reviews
 
+## 2027-01-08, of commit a37554c
+
+Two more bugs. The code hasn't changed since the review below, so its bug and gaps are still open.
+
+### What was tried
+- Every command while another program was in the middle of adding a line, and `discard` on a busy
+  machine too. A line that lands just before a discard's, and a policy that changes while one waits.
+- What real jobs do: buffered output, a retry, a result that comes late, and a blank tape that fails.
+- `mounts` and `show` on a million titles, with a few that are on every tape.
+- Closed standard streams, a log given as /dev/fd/3, repeated options and targets, odd copy numbers,
+  invisible characters in names, a Latin-1 comment, and a policy that asks for 2^63 - 1 copies.
+- The library, with empty names, names that have `@` or a line end, empty discards and the year 9999.
+
+### Bug 1: half of another program's line is believed, and a last good copy can go
+Nothing crashes here, and the other program adds its whole line in one write, as README.md allows
+"at any time". Run this in an empty folder, with the built program and `status` as its arguments. The
+comment just makes the new line cross byte 4,096, as some line does in every 4 KB of a log.
+
+    import collections, os, subprocess, sys
+    with open("policy.json", "w") as policy:
+        policy.write('{"sites":["a"],"check_every_days":{"t":730},"classes":{"n":{"copies":1}}}')
+    start = "".join(f"2020-01-01 {event}\n" for event in [
+        "title x n", "title y n", "medium T1 t at a", "medium T2 t at a",
+        "ingested x to T1", "ingested y to T1", "migrated T1 to T2"])
+    start += "#".ljust(4096 - len(start) - len("\n2027-01-08 passed T1")) + "\n"
+    command = [sys.argv[1], "-p", "policy.json", "-l", "log.txt", *sys.argv[2:]]
+    seen = collections.Counter()
+    for n in range(20_000):
+        with open("log.txt", "w") as log: log.write(start)
+        job = os.open("log.txt", os.O_WRONLY | os.O_APPEND)
+        run = subprocess.Popen(command, stdout=subprocess.PIPE, stderr=subprocess.STDOUT)
+        for _ in range(n % 400 * 100): pass
+        os.write(job, b"2027-01-08 passed T1 except x@T1\n")
+        os.close(job)
+        seen[run.communicate()[0].splitlines()[0], run.returncode] += 1
+    print(seen)
+
+**Right:** x has no trusted copy, with the new line or without it. So `status` lists it and exits with
+1, and `discard x@T2` is refused, or exits with 2 because the log changed (NOTES.md, rules 1, 5 and 13).
+README.md's "last instant" doesn't cover this, since leaving the line unweighed also gives a refusal.
+
+**Seen,** on Linux and ext4. It's rare, even when aimed at like this:
+- `status` said "0 of 2 titles" and exited with 0, in 81 of 20,000 runs. `plan`, `mounts` and `show x`
+  each said that all was well about as often.
+- `discard x@T2` said "Allowed, and logged" in 12 of 97,000 runs, with three of these scripts and six
+  busy loops on four cores. That leaves x with only its damaged copy. It didn't in 20,000 idle runs.
+- With no padding, and a job that added a whole line every millisecond, `status` rejected a valid log
+  for a bad line in 3 of 38,000 runs.
+
+### Bug 2: a few titles that are on every tape make `mounts` far slower than `status`
+The input is a million titles on 30,000 tapes, a third of them overdue. Each tape also has the same 30
+clips, such as bars and idents, whose vault copy is on one overdue tape. Use example/policy.json, and
+the log that this prints:
+
+    day, clips = "2020-01-01", [f"clip{n}" for n in range(30)]
+    print(day, "medium V lto6 at vault")
+    for clip in clips: print(f"{day} title {clip} master\n{day} ingested {clip} to V")
+    for g in range(15_000):
+        if g == 5_000: day = "2026-01-01"
+        print(f"{day} medium A{g} lto6 at london\n{day} medium B{g} lto6 at leeds")
+        own = [f"v{g}-{n}" for n in range(67)]
+        for title in own: print(day, "title", title, "news")
+        for title in own + clips:
+            print(f"{day} ingested {title} to A{g}\n{day} ingested {title} to B{g}")
+
+**Right:** at this size, the ticket for `mounts` (commit 5db7fd1) asks for "at most about twice as long
+as `status`", and README.md says that it takes about as long. `status --on 2027-01-08` takes 1.7 seconds,
+so this isn't the cost of replaying many copies, which is the earlier review's gap 8.
+
+**Seen:** `mounts --on 2027-01-08` took 8.6 seconds, and 90 with `--through 2028-06-01`. In a similar log
+with every tape overdue, each such clip added about 4 seconds. The answers were as expected.
+
+### More gaps for the owner to decide
+Each was tried. The first four can let a discard through that would otherwise be refused.
+
+1. **A job whose output is buffered doesn't add whole lines, even through `>>`.** A C program's output
+   stopped at `passed T1`, of `passed T12`, until it next wrote. Meanwhile `discard T2` was allowed on the
+   strength of the unread T1. Its line split the job's, whose leftover `2` then made the log invalid.
+   README.md says "as `>>` does", and doesn't warn of this. Should every event need its line end?
+2. **A line in the last instant isn't weighed,** as README.md says. With `failed A` there, `discard B` took
+   the last good copy. With `lost B`, it said "Allowed, and logged", and its own line made the log invalid.
+3. **A line that's logged twice makes a copy that doesn't exist.** After a retry repeats `migrated A to B`,
+   `failed x@B` is ambiguous. Once it's changed to `failed x@B:1`, the trusted x@B:2 lets `discard A` go ahead.
+4. **A discard goes by the policy as it was when the command began.** The count of copies was raised while
+   it waited for its turn, and it was allowed. `status` then listed the breach.
+5. **One late result stops every command until the log is edited.** That's so for a `passed B` that comes
+   after `discard B`, or a line dated yesterday that comes after today's discard.
+6. **A blank tape's failure can't be logged.** `failed C` is a bad line if C has never held a copy, so
+   nothing marks C as failed before it's first written to.
+7. **A site can't be closed.** Taking it out of the policy rejects every log that has mentioned it, and
+   while it's listed, a plan may send new copies there.
+
 ## 2027-01-08, of commit 6f33bef
 
 One bug, and it's of speed. No wrong answer, lost line or panic was found, outside the gaps below.
