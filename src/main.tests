@@ -828,7 +828,7 @@ test "mounts doesn't count on reading to mend an excepted copy" with scenarios {
 test "a discard can't rely on an excepted copy" with scenarios {
   stdout = "Refused: 1 title would fall short\n  gala would lack 1 copy, 1 site\n"
   with_two_tapes("2022-06-01 passed B except gala@B\n", () => {
-    write_file("policy.json", one_copy_policy.replace(`"london"`, `"london", "leeds"`))
+    write_file("policy.json", one_copy_at_two_sites)
     expect tool("discard A") == CommandResult { exit_code: 1, stdout }
   })
 }
@@ -842,5 +842,48 @@ test "a reading has to except some of the tape's own copies, and not all" with s
   )
   with_two_tapes("{earlier}2022-06-01 passed B except {copies}\n", () => {
     expect tool("status --on 2022-07-01") == error(message)
+  })
+}
+
+const one_copy_at_two_sites = one_copy_policy.replace(`"london"`, `"london", "leeds"`)
+
+const storm_and_derby = """
+  2020-01-01 title storm news
+  2020-01-01 title derby news
+  2020-01-01 medium A tape at london
+  2020-01-01 medium B tape at leeds
+  2020-01-01 ingested storm to A
+  2020-01-01 ingested derby to A
+  2020-01-02 migrated A to B
+
+  """
+
+test "half of a job's line doesn't let the only undamaged copy go" with scenarios {
+  log = storm_and_derby + "2022-06-01 passed A"
+  with_log(log, () => {
+    write_file("policy.json", one_copy_at_two_sites)
+    expect tool("discard storm@B") == cut_short(8)
+    expect tool("status --on 2022-07-01") == cut_short(8)
+    expect saved_log() == log
+    add_to_log(" except storm@A\n")
+    expect tool("discard storm@B") == storm_refused
+  })
+}
+
+test "a last comment needs its line end, since it would swallow the next line" with scenarios {
+  stdout = """
+    storm (news) meets the policy
+
+    copy     standing   site   check due   made from
+    storm@A  discarded  -      -           -
+    storm@B  trusted    leeds  2119-12-08  storm@A
+
+    """
+  with_log(storm_and_derby + "\n# checked by hand", () => {
+    write_file("policy.json", one_copy_at_two_sites)
+    expect tool("mounts --on 2022-07-01") == cut_short(9)
+    write_file("log.txt", "{storm_and_derby}# checked by hand\n".replace("\n", "\r\n"))
+    expect tool("discard A") == logged
+    expect tool("show storm --on 2100-01-01") == CommandResult { stdout }
   })
 }
