@@ -50,6 +50,9 @@ pub fn replay(take policy: Policy, log: Str, today: Date) -> Archive {
     outcome is some(:read(found)) and has_same_records(result, found) and result.today == today
   }
 
+  // What follows the last line end may be part of a longer line, so nothing is accepted there.
+  claim if succeeds { is_ended(log) }
+
   // What follows the last line end may be part of a longer line, so it's never read as a discard.
   claim if succeeds and lines_of(log).last() is some(unended) {
     every day: Date {

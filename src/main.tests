@@ -887,3 +887,39 @@ test "a last comment needs its line end, since it would swallow the next line" w
     expect tool("show storm --on 2100-01-01") == CommandResult { stdout }
   })
 }
+
+test "a log that stops at any byte inside any line is rejected by every command, and left as it is"
+    with scenarios {
+  lines = """
+    \u{feff}# déjà vu
+    2020-01-01 title é€ news
+    2020-01-01 medium T1 tape at london
+    2020-01-01 medium T12 tape at london
+    2020-01-01 ingested é€ to T12
+    2020-01-01 copied é€@T12 to T1
+    2020-01-01 migrated T1 to T12
+    \t
+    2020-01-02 passed T12 except é€@T12:1
+    2020-01-02 passed T12 # €
+    2020-01-02 moved T1 to london
+    2020-01-02 failed T12
+    2020-01-02 discarded é€@T12:1 T12
+    2020-01-02 lost T12
+
+    """
+  whole = lines.replace("\n", each("\n", "\r\n"))
+  command = each("status", "plan", "mounts", "show é€", "discard T1", "discard -n T1")
+  with_log(whole, () => {
+    expect tool(command).stderr == ""
+    for size in 0..whole.size {
+      log = whole.bytes[..size]
+      write_file("log.txt", log)
+      if log.is_empty() or log == "\u{feff}".bytes or log.ends_with("\n") {
+        expect tool("status").stderr == ""
+      } else {
+        expect tool(command) == cut_short(log.split('\n').count())
+        expect scenarios.read_file_bytes("log.txt") == log
+      }
+    }
+  })
+}

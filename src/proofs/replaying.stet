@@ -60,6 +60,11 @@ spec fn without_mark(log: [u8]) -> [u8] {
   if log.starts_with(byte_order_mark) { log[byte_order_mark.size..] } else { log }
 }
 
+// Whether nothing comes after a log's last line end, or its byte-order mark if it has no lines.
+spec fn is_ended(log: [u8]) -> Bool {
+  log.size == 0 or log == byte_order_mark.bytes or log[log.size - 1] == '\n'
+}
+
 // What's true of an archive that has only been given a log's lines.
 spec fn is_from_a_log(archive: Archive, today: Date) -> Bool {
   archive.today <= today and every name: Text {
