@@ -12,8 +12,7 @@
 5. Every title that falls short is listed once, and never below one that has more trusted copies.
 6. If the listed checks pass and the listed copies are made, on media that haven't failed since they
    last passed, the title meets the policy.
-7. A log that ends partway through a discard's line is rejected, and never read as some other
-   discard.
+7. A log that ends partway through any line is rejected, and never read as some other log.
 8. A discard never loses or alters a line that anyone has written to the log.
 9. A copy written to a medium whose last check as a whole was a failure doesn't count until it passes
    a check.
@@ -38,6 +37,8 @@
 - A bad line rejects the whole log. That includes one that is out of order, is dated after the day of
   the report, passes, migrates or discards a medium that holds nothing, or fails one that never did.
 - Lines end with LF or CR LF. A line with a comment is bad if any other line break is inside it.
+- A log with an ended line that isn't UTF-8 is rejected as a whole, with no line number, even if its
+  last line is also cut short.
 - Today is the machine's local date. The `discard` command always goes by it.
 - Copies that are discarded in one call are judged together, and all of them go or none does.
 - Even a damaged copy may not be discarded while its title is short.

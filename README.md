@@ -133,23 +133,23 @@ If the write or the sync fails, `discard` exits with 2 and removes nothing, so l
 log. Don't replace or remove the log while a discard runs: in that last instant, the line could go to
 the old file, or an empty log could be left in its place.
 
-### A discard that was cut short
+### A line that was cut short
 
-A crash or a full disk can leave part of a line, such as `discarded T1` for `discarded T12`. So if the
-last line is a discard with no line end, every command exits with 2, gives its number and says that
-it "may have been cut short". A line that stops before the word `discarded` is complete is an ordinary
-bad line. Any other event may lack its line end.
+A crash, a full disk or a job that's still writing can leave part of a line, such as `passed T1` for
+`passed T12` or for `passed T1 except coronation@T1`. So **every line needs its line end.** If anything
+follows the log's last LF, even a comment or blanks, every command exits with 2, gives that line's
+number and says that it "may have been cut short". An earlier bad line is reported first. A log that's
+empty, or only a byte-order mark, is accepted.
 
-The program leaves the line there. To put it right, stop the programs that write the log, since an
-editor may save a new file in its place. Then delete the partial line, and run `discard` again. If the
-copies have already gone, write the line out in full and end it. Don't just add the line end, unless
-you know that the line is whole.
+**Try again before you mend it,** since the line may still be being written. The program leaves it
+there. To put it right, stop the programs that write the log, since an editor may save a new file in
+its place. Then write the line out in full and end it. Or delete it, if it's a discard whose copies
+haven't gone yet, and run `discard` again. Don't just add the line end, unless you know that the line
+is whole.
 
-This can't catch a partial line once an editor or another program has added a line end after it.
-Another event that's run on to it nearly always makes a bad line: keep that event when you mend it.
-But a blank line or a comment can make it read as the shorter discard. Nor does it catch any other
-event that was cut short, such as `failed T1` for `failed T12`, or a `passed T1 except ...` that stops
-after `T1` or after one of its copies.
+**This can't catch an unended line once more has been appended to it.** Another event that's run on to
+part of an event nearly always makes a bad line: keep that event when you mend it. But a blank line or
+a comment can make it read as the shorter event, and an unended comment swallows the next line.
 
 ## The library
 
@@ -187,8 +187,8 @@ Every module in src/ but main.stet is free of files and clocks. From a module be
 - **A discard's line.** On a valid log, `event_log.with_discard` allows just the same discards, and
   returns the old log with more added. Read back on that day, the new log is valid, and just the named
   copies have gone. It has no new *breach*, which is a logged discard that left a title short.
-- **A line with no end.** A log is rejected if it ends in a well-formed discard with no comment and no
-  line end. That other events may lack their line end is only tested.
+- **A line with no end.** A log is rejected if anything follows its last LF, or if it has no LF and is
+  more than a byte-order mark. Decoding the file's bytes never makes such a log look whole.
 - **Events.** `Archive.record` accepts just the events that are possible, and a rejected one changes
   nothing. Unless an event reports damage, it changes only the copies that it names. A copy that passes
   is next due after the interval for its kind of medium. A migration copies everything that the old
@@ -243,7 +243,7 @@ and they stop before anything is printed. These things are only tested too:
   refused title is said to lack, the rest of the printed text, and the exit codes.
 - That `discard` asks about the right copies on the right day, and notices a line added while it
   decides. Also that two discards at once take turns, and what a crash or a failing disk leaves.
-- That a log which stops at any byte of a discard's line is rejected, with that line's number.
+- That every command gives the number of a line that was cut short, at whatever byte.
 
 That the policy lists enough sites for its classes is checked at run time, as it's read.
 

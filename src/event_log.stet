@@ -45,7 +45,7 @@ pub fn check_names(policy: Policy) {
 pub fn replay(take policy: Policy, log: Str, today: Date) -> Archive {
   spec start = Archive(old policy)
   spec outcome = after_lines(start, lines_of(log), today)
-  claim if fails { outcome is some(:rejected) or is_cut_short(log) }
+  claim if fails { outcome is some(:rejected) or not is_ended(log) }
   claim if succeeds {
     outcome is some(:read(found)) and has_same_records(result, found) and result.today == today
   }
@@ -53,15 +53,9 @@ pub fn replay(take policy: Policy, log: Str, today: Date) -> Archive {
   // What follows the last line end may be part of a longer line, so nothing is accepted there.
   claim if succeeds { is_ended(log) }
 
-  // What follows the last line end may be part of a longer line, so it's never read as a discard.
-  claim if succeeds and lines_of(log).last() is some(unended) {
-    every day: Date {
-      every targets: List<Target> { not says_discarded(unended, day, targets) }
-    }
-  }
-
   text = log.trim_prefix(byte_order_mark)
-  cut_line: Int? = if is_cut_short(log) { text.split('\n').count() } else { none }
+  is_cut_short = not text.is_empty() and not text.ends_with("\n")
+  cut_line: Int? = if is_cut_short { text.split('\n').count() } else { none }
   var archive = Archive(policy)
   for index, line in text.split('\n') {
     invariant index <= lines_of(log).size and _rest.remaining() == lines_of(log)[index..]
@@ -72,7 +66,7 @@ pub fn replay(take policy: Policy, log: Str, today: Date) -> Archive {
     if cut_line == index + 1 {
       fail BadLine {
         number: index + 1,
-        reason: "this discard has no line end, so it may have been cut short",
+        reason: "this line has no line end, so it may have been cut short",
       }
     }
 
@@ -84,14 +78,6 @@ pub fn replay(take policy: Policy, log: Str, today: Date) -> Archive {
 
   archive.advance_to(today) catch _ { panic("no entry is later than today") }
   archive
-}
-
-// Whether the log ends in a discard with no line end. A crash may have left `discarded T1` of
-// `discarded T12`, or only part of a character, so this takes bytes.
-pub fn is_cut_short(log: [u8]) -> Bool {
-  (whole, last) = log.cut_last('\n')
-  line = last else (whole.strip_prefix(byte_order_mark) else whole)
-  line.words().list() is [first, verb, ..] and not first.starts_with("#") and verb == "discarded"
 }
 
 fn replay_line(edit archive: Archive, line: Str, today: Date) {
@@ -121,9 +107,8 @@ pub fn with_discard(policy: Policy, log: Str, today: Date, targets: [Target]) ->
   var archive = replay(policy, log, today)
   spec judged = archive
   archive.discard(today, targets)
-  line_break = if log.ends_with("\n") { "" } else { "\n" }
   line = discard_line(today, targets)
-  longer = "{log}{line_break}{line}\n"
+  longer = "{log}{line}\n"
   spec start = Archive(policy)
   proof held_targets_can_be_logged(start, lines_of(log), today, judged, targets)
   proof added_line_is_read_last(start, log, line, longer, today)

@@ -11,15 +11,19 @@ fn complaint(log: Str) -> Text {
   "accepted"
 }
 
+const cut_short = "this line has no line end, so it may have been cut short"
+
 test "comments, blank lines, CR LF and a byte-order mark are skipped" {
   archive = replayed("\u{feff}# The log\r\n\r\n2025-01-01\ttitle  ep#2 news # a repeat\r\n")
   expect archive.titles.keys() == ["ep#2"]
-  expect replayed("").today == fixtures.today
+  expect replayed(each("", "\u{feff}")).today == fixtures.today
 }
 
 test "a log whose lines end with CR alone isn't taken for one long comment" {
   log = "# The log\n{log_of("ingested moon to A; failed A")}".replace("\n", "\r")
-  expect complaint(log) == "expected LF or CR LF at the end of a comment, and no other line break"
+  expect complaint(log) == cut_short
+  expect complaint("{log}\n")
+    == "expected LF or CR LF at the end of a comment, and no other line break"
 }
 
 test "whatever line break comes before a failure, it's read or the log is rejected" {
@@ -28,7 +32,12 @@ test "whatever line break comes before a failure, it's read or the log is reject
   ending = each("", "\n", "\r\n")
   log = log_of("ingested moon to A") + "{before}{line_break}2025-01-02 failed A{ending}"
   archive = replayed(log) catch BadLine(bad) {
-    expect bad.number == 11 and not line_break.has('\n')
+    if line_break.has('\n') {
+      expect ending == "" and bad == BadLine { number: 12, reason: cut_short }
+    } else {
+      expect bad.number == 11
+    }
+
     return
   }
 
@@ -117,18 +126,18 @@ test "a mistake is reported with its line" {
 }
 
 test "dates have to be real, in order and not in the future" {
-  expect complaint("{opening}2025-02-30 title mars news") == "expected a date, such as 2027-01-31"
-  expect complaint("{opening}2024-12-31 title mars news")
+  expect complaint("{opening}2025-02-30 title mars news\n") == "expected a date, such as 2027-01-31"
+  expect complaint("{opening}2024-12-31 title mars news\n")
     == "2024-12-31 is before 2025-01-01, which the log has already reached"
-  expect complaint("{opening}2025-06-01 title mars news") == "accepted"
-  expect complaint("{opening}2025-06-02 title mars news")
+  expect complaint("{opening}2025-06-01 title mars news\n") == "accepted"
+  expect complaint("{opening}2025-06-02 title mars news\n")
     == "2025-06-02 is in the future, as of 2025-06-01"
 }
 
 test "the ends of the calendar" {
   policy = Policy.parse(fixtures.policy_json)
   last = Date { year: 9999, month: 12, day: 31 }
-  expect replay(policy, "{opening}9999-12-31 ingested moon to A", last) fails BadLine {
+  expect replay(policy, "{opening}9999-12-31 ingested moon to A\n", last) fails BadLine {
     number: 10,
     reason: "the next check would be due after the year 9999",
   }
@@ -148,7 +157,7 @@ test "a damaged log is read or rejected, without a panic" (position: u16, new_by
 test "a discard is read back, whatever the names are and however the log starts and ends" {
   name = each("ep#2", "été", "discarded", "2025-01-01", `"a\b"`)
   start = each("", "\u{feff}")
-  ending = each("", "\n", "\r", "\r\n", " # a comment")
+  ending = each("\n", "\r\n", " # a comment\n", "\n\n")
   events = "title {name} news; medium {name} tape at leeds; ingested {name} to A; migrated A to B"
     + "; migrated A to B; migrated A to {name}"
   log = start + log_of(events).trim_end() + ending
@@ -159,7 +168,7 @@ test "a discard is read back, whatever the names are and however the log starts 
   expect archive.breaches.is_empty()
 }
 
-test "any last line but a discard may lack its line end" {
+test "no last line may lack its line end" {
   last = each(
     "2025-01-02 failed A",
     "2025-01-02 title discarded news",
@@ -167,9 +176,11 @@ test "any last line but a discard may lack its line end" {
     "# discarded A",
     "#2025-01-02 discarded A",
     "2025-01-02 discarded A\n ",
+    "\r",
   )
-  expect complaint(log_of("ingested moon to A") + last) == "accepted"
-  expect complaint("\u{feff}# discarded A") == "accepted"
+  expect complaint(log_of("ingested moon to A") + last) == cut_short
+  expect complaint(log_of("ingested moon to A") + last + "\n") == "accepted"
+  expect complaint(each("\u{feff}# discarded A", "\u{feff}\u{feff}", "\n\u{feff}")) == cut_short
 }
 
 test "a bad line is reported before a later discard that was cut short" {

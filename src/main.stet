@@ -100,8 +100,16 @@ fn read_policy(file: cli.File) -> Policy {
 }
 
 fn log_text(path: Path, take bytes: List<u8>) -> Text {
-  // A discard may be cut inside a character. `replay` rejects it, and can say which line it is.
-  if event_log.is_cut_short(bytes) { bytes.truncate(bytes.trim_partial_char().size) }
+  // A log that looks whole is just what the file holds.
+  claim if succeeds and event_log.is_ended(result) { result == old bytes }
+
+  // An unended line may stop inside a character. `replay` rejects it, and can say which line it is.
+  unended = if bytes.find_last('\n') is some(end) { end + 1 } else { 0 }
+  if bytes[unended..].utf8() is none {
+    bytes.truncate(unended)
+    bytes.extend("\u{fffd}")
+  }
+
   bytes.into_text() else fail io.error(path, :not_utf8)
 }
 

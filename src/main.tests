@@ -57,7 +57,7 @@ const storm_refused = CommandResult {
 const log_changed = error("the log changed meanwhile, so nothing was added to it: try again")
 
 fn cut_short(line: Int) -> CommandResult {
-  error("line {line}: this discard has no line end, so it may have been cut short")
+  error("line {line}: this line has no line end, so it may have been cut short")
 }
 
 test "status ranks the endangered titles" with scenarios {
@@ -121,7 +121,7 @@ test "show gives no site for a copy that is gone, and wants a suspect one checke
 
     """
   with_tool(() => {
-    write_file("log.txt", concat([example_log, "2027-01-01 lost T3"]))
+    write_file("log.txt", concat([example_log, "2027-01-01 lost T3\n"]))
     expect tool("show coronation") == CommandResult { exit_code: 1, stdout }
   })
 }
@@ -294,9 +294,7 @@ test "one copy's failure says nothing about later copies on its tape" with scena
 
 test "an allowed discard is logged on a line of its own, unless it's a dry run" with scenarios {
   log = example_log.utf8_lossy()
-  written = each(log[..], log.trim_end())
   with_tool(() => {
-    write_file("log.txt", written)
     expect tool("discard -n great-storm@T1")
       == CommandResult { stdout: "Allowed, but not logged\n" }
     expect tool("discard great-storm@T1") == CommandResult { stdout: "Allowed, and logged\n" }
@@ -315,9 +313,12 @@ test "a discard doesn't create a missing log" with scenarios {
 test "a discard doesn't rewrite a log that isn't UTF-8" with scenarios {
   var log = concat([example_log, "# caf"])
   log.push(0xe9)
+  not_utf8 = error(`"log.txt": it isn't UTF-8 text`)
+  (rest, answer) = each(("\n", not_utf8), ("\n# more", not_utf8), (" noir", cut_short(27)))
+  log.extend(rest)
   with_tool(() => {
     write_file("log.txt", log)
-    expect tool("discard great-storm@T1").exit_code == 2
+    expect tool("discard great-storm@T1") == answer
     expect scenarios.read_file_bytes("log.txt") == log
   })
 }
@@ -341,11 +342,7 @@ test "a log that ends at any byte inside a discard's line is rejected, and left 
     for size in 1..line.size {
       log = concat([before, line.bytes[..size]])
       write_file("log.txt", log)
-      for command in ["status", "discard A"] {
-        answer = tool(command)
-        expect answer.exit_code == 2 and answer.stderr.starts_with("archive-health: line 12: ")
-        if size >= "2020-03-01 discarded".size { expect answer == cut_short(12) }
-      }
+      for command in ["status", "discard A"] { expect tool(command) == cut_short(12) }
 
       expect scenarios.read_file_bytes("log.txt") == log
     }
@@ -417,18 +414,10 @@ test "neither a refusal nor a dry run's answer stands if the log grew meanwhile"
   })
 }
 
-test "a discard can follow a line that has no end" with scenarios {
-  stdout = """
-    storm (news) meets the policy
-
-    copy     standing   site    check due   made from
-    storm@A  discarded  -       -           -
-    storm@B  trusted    london  2119-12-08  storm@A
-
-    """
+test "a discard can't follow a line that has no end" with scenarios {
   with_log(storm_on(["A", "B"]).trim_end(), () => {
-    expect tool("discard A") == logged
-    expect tool("show storm --on 2100-01-01") == CommandResult { stdout }
+    expect tool("discard A") == cut_short(5)
+    expect tool("show storm --on 2100-01-01") == cut_short(5)
   })
 }
 

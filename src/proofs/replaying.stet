@@ -61,7 +61,7 @@ spec fn without_mark(log: [u8]) -> [u8] {
 }
 
 // Whether nothing comes after a log's last line end, or its byte-order mark if it has no lines.
-spec fn is_ended(log: [u8]) -> Bool {
+pub spec fn is_ended(log: [u8]) -> Bool {
   log.size == 0 or log == byte_order_mark.bytes or log[log.size - 1] == '\n'
 }
 
@@ -106,16 +106,14 @@ proof fn held_targets_can_be_logged(
 }
 
 proof fn added_line_is_read_last(start: Archive, log: [u8], line: [u8], longer: [u8], today: Date) {
-  require not line.has('\n'), log.size > 0
-  require longer
-    == if log.ends_with("\n") { log + line + ['\n'] } else { log + ['\n'] + line + ['\n'] }
+  require not line.has('\n'), log.ends_with("\n"), longer == log + line + ['\n']
   claim identical(
     after_lines(start, lines_of(longer), today),
     then_line(after_lines(start, lines_of(log), today), line, today),
   )
 
   text = without_mark(log)
-  body = if log.ends_with("\n") { text[..text.size - 1] } else { text }
+  body = text[..text.size - 1]
   prove without_mark(longer) == body + ['\n'] + (line + ['\n'])
   parts_join(body, '\n', [])
   parts_join(line, '\n', [])
