@@ -1,11 +1,12 @@
 #!/bin/sh
-# Ten years of weekly checks take at most about three times as long as the last week's alone.
+# Ten years of weekly checks take at most about three times as long as the last week's alone,
+# whatever else happens between them, and for every command.
 set -eu
 . "$(dirname "$0")/timing.sh"
 titles=${TITLES:-200000}
 
 cat > policy.json <<END
-{"sites": ["here", "there"], "check_every_days": {"disk": 90},
+{"sites": ["here", "there"], "check_every_days": {"disk": 36500},
  "classes": {"news": {"copies": 2, "sites": 2}}}
 END
 
@@ -13,21 +14,38 @@ END
 write_log() {
   awk -v titles="$titles" -v history="$1" -v first="$2" 'BEGIN {
     day = "2015-01-01"
-    print day, "medium A disk at here"
-    print day, "medium B disk at here"
-    print day, "medium C disk at there"
+    n = 0
+    sets = history == "many-disks" ? 50 : 1
+    for (s = 0; s < sets; s++) {
+      print day, "medium A" s, "disk at here"
+      print day, "medium B" s, "disk at here"
+      print day, "medium C" s, "disk at there"
+    }
     for (week = 1; week <= 520; week++) {
       day = sprintf("%d-%02d-%02d", 2015 + week / 48, 1 + week % 48 / 4, 1 + week % 4 * 7)
-      for (; n < (history == "at-once" ? titles : titles * week / 520); n++) {
-        print day, "title v" n + 0, "news"
-        print day, "ingested v" n + 0, "to A"
-        print day, "copied v" n + 0 "@A to B"
-        print day, "copied v" n + 0 "@A to C"
+      for (; n < (history == "week-by-week" ? titles * week / 520 : titles); n++) {
+        s = n % sets
+        print day, "title v" n, "news"
+        print day, "ingested v" n, "to A" s
+        print day, "copied v" n "@A" s, "to B" s
+        print day, "copied v" n "@A" s, "to C" s
       }
-      if (week < first) continue
-      print day, "passed A"
-      print day, "passed B"
-      print day, "passed C"
+      if (history == "eventful") {
+        print day, "medium T" week, "disk at there"
+        print day, "copied v" week "@A0 to T" week
+        print day, "passed v" week "@C0"
+        print day, "failed v" week "@B0"
+        print day, "discarded v" week "@B0"
+        print day, "migrated T" week, "to B0"
+        print day, "moved T" week, "to here"
+        print day, "failed T" week
+        print day, (week % 2 ? "lost T" : "discarded T") week
+      }
+      for (s = 0; s < sets && week >= first; s++) {
+        print day, "passed A" s
+        print day, "passed B" s
+        print day, "passed C" s (history == "eventful" ? " except v0@C0" : "")
+      }
     }
   }'
 }
@@ -38,9 +56,16 @@ compare() {
   cmp expected found
 }
 
-for history in at-once week-by-week; do
+# On this day, only the last week's checks still count.
+on=2125-10-03
+for history in at-once week-by-week many-disks eventful; do
   write_log $history 520 > last-week.txt
   write_log $history 1 > every-week.txt
-  compare status --on 2025-12-01
-  grep -q '^Endangered on 2025-12-01: 0 of ' found
+  compare status --on $on
+  grep -q "^Endangered on $on: $([ $history = eventful ] && echo 1 || echo 0) of " found
 done
+
+compare plan --on $on
+compare mounts --on $on
+compare show v7 --on $on
+compare discard -n A0
