@@ -1,5 +1,5 @@
 // The state of a whole archive, which is built by recording events in the order that they happened.
-part archive_spec, event_spec
+part archive_spec, batch, event_spec, proofs/batch
 
 import time { Date }
 import ./events { CopyName, Event, Problem, Target }
@@ -189,6 +189,10 @@ pub fn Archive.check_site(self, site: Str) {
   if not @policy.sites.has(site) { fail Problem.unknown(:site, site) }
 }
 
+pub fn Archive.check_not_empty(self, medium: Str) {
+  if @medium(medium).titles.is_empty() { fail Problem.medium_is_empty(medium) }
+}
+
 fn Archive.add_title(edit self, name: Str, class: Str) {
   if @titles.has(name) { fail Problem.duplicate(:title, name) }
   rule = @policy.classes.get(class) else fail Problem.unknown(:class, class)
@@ -288,10 +292,12 @@ fn Archive.record_pass(edit self, date: Date, target: Target, skipped: Set<CopyI
     lineage.record_pass(id.at, due)
   }
 
-  if target is :all_on(medium) {
-    @media[medium].departed.clear()
-    @media[medium].has_failed = false
-  }
+  if target is :all_on(medium) { @media[medium].record_pass() }
+}
+
+fn Medium.record_pass(edit self) {
+  @departed.clear()
+  @has_failed = false
 }
 
 fn Archive.record_pass_except(edit self, date: Date, medium: Str, names: [CopyName]) {
@@ -637,7 +643,7 @@ fn Archive.find_excepted(self, medium: Str, names: [CopyName]) -> Set<CopyId> {
     every id: CopyId { result.has(id) == @is_excepted(names, id.title, id.at) }
   }
 
-  held = @find_held(:all_on(medium))
+  @check_not_empty(medium)
   if names.is_empty() { fail Problem.no_copy_excepted }
   var excepted = Set<CopyId>()
   for name in names {
@@ -645,8 +651,15 @@ fn Archive.find_excepted(self, medium: Str, names: [CopyName]) -> Set<CopyId> {
     excepted.extend(@find_held(:one(name)))
   }
 
-  if held.all(id => excepted.has(id)) { fail Problem.every_copy_excepted(medium) }
-  excepted
+  // This stops at the first title that isn't named, however many the medium holds.
+  for title in @media[medium].titles {
+    for at, replica in @titles[title].lineage.copies {
+      if replica.medium != medium or replica.fate is not :held { continue }
+      if not excepted.has(CopyId { title, at }) { return excepted }
+    }
+  }
+
+  fail Problem.every_copy_excepted(medium)
 }
 
 fn Archive.find_all_held(self, targets: [Target]) -> List<CopyId> {

@@ -3,7 +3,7 @@ part proofs/reading_back, proofs/replaying
 
 import time { Date }
 import unicode
-import ./archive { Archive }
+import ./archive { Archive, Batch }
 import ./events { CopyName, Event, Target }
 import ./policy { Policy }
 
@@ -43,11 +43,11 @@ pub fn check_names(policy: Policy) {
 // Returns the archive as it stands on `today`. One bad line rejects the whole log, because the line
 // that was skipped could be the failure that matters.
 pub fn replay(take policy: Policy, log: Str, today: Date) -> Archive {
-  spec start = Archive(old policy)
+  spec start = Batch(Archive(old policy))
   spec outcome = after_lines(start, lines_of(log), today)
   claim if fails { outcome is some(:rejected) or not is_ended(log) }
   claim if succeeds {
-    outcome is some(:read(found)) and has_same_records(result, found) and result.today == today
+    outcome is some(:read(found)) and found.stands_for(result) and result.today == today
   }
 
   // What follows the last line end may be part of a longer line, so nothing is accepted there.
@@ -56,11 +56,11 @@ pub fn replay(take policy: Policy, log: Str, today: Date) -> Archive {
   text = log.trim_prefix(byte_order_mark)
   is_cut_short = not text.is_empty() and not text.ends_with("\n")
   cut_line: Int? = if is_cut_short { text.split('\n').count() } else { none }
-  var archive = Archive(policy)
+  var batch = Batch(Archive(policy))
   for index, line in text.split('\n') {
     invariant index <= lines_of(log).size and _rest.remaining() == lines_of(log)[index..]
     invariant after_lines(start, lines_of(log)[..index], today) is some(:read(found))
-      and identical(found, archive)
+      and identical(found, batch)
     invariant if cut_line is some(number) { index < number }
 
     if cut_line == index + 1 {
@@ -70,20 +70,21 @@ pub fn replay(take policy: Policy, log: Str, today: Date) -> Archive {
       }
     }
 
-    replay_line(edit archive, line, today) catch e {
+    replay_line(edit batch, line, today) catch e {
       proof stays_rejected(start, lines_of(log), index + 1, today)
       fail BadLine { number: index + 1, reason: "{e}" }
     }
   }
 
+  var archive = batch.finish()
   archive.advance_to(today) catch _ { panic("no entry is later than today") }
   archive
 }
 
-fn replay_line(edit archive: Archive, line: Str, today: Date) {
+fn replay_line(edit batch: Batch, line: Str, today: Date) {
   (date, event) = parse_line(line) else return
   if date > today { fail InFuture { date, today } }
-  archive.record(date, event)
+  batch.record(date, event)
 }
 
 // Returns the log with a line added that discards these copies. It fails with `archive.Refused` if
@@ -109,7 +110,7 @@ pub fn with_discard(policy: Policy, log: Str, today: Date, targets: [Target]) ->
   archive.discard(today, targets)
   line = discard_line(today, targets)
   longer = "{log}{line}\n"
-  spec start = Archive(policy)
+  spec start = Batch(Archive(policy))
   proof held_targets_can_be_logged(start, lines_of(log), today, judged, targets)
   proof added_line_is_read_last(start, log, line, longer, today)
   proof discard_is_replayed(start, lines_of(log), line, today, judged, targets)

@@ -912,3 +912,42 @@ test "a log that stops at any byte inside any line is rejected by every command,
     }
   })
 }
+
+test "a routine check reaches just the copies that were undamaged and on the disk by then"
+    with scenarios {
+  rules = `{"sites": ["london", "leeds"], "check_every_days": {"disk": 30, "tape": 365},`
+    + ` "classes": {"news": {"copies": 2, "sites": 2}}}`
+  log = """
+    2020-01-01 title storm news
+    2020-01-01 medium A disk at london
+    2020-01-01 medium B tape at leeds
+    2020-01-01 medium C tape at leeds
+    2020-01-01 ingested storm to A
+    2020-01-08 passed A
+    2020-01-09 copied storm@A to B
+    2020-01-15 passed A
+    2020-01-22 passed A
+    2020-01-22 copied storm@A to C
+    2020-01-23 failed storm@A
+    2020-01-29 passed A
+    2020-01-30 ingested storm to A
+    2020-02-05 passed A
+    2020-02-06 ingested storm to A
+
+    """
+  stdout = """
+    storm (news) meets the policy
+
+    copy       standing  site    check due   made from
+    storm@A:1  damaged   london  -           -
+    storm@B    trusted   leeds   2020-02-07  storm@A:1
+    storm@C    suspect   leeds   now         storm@A:1
+    storm@A:2  trusted   london  2020-03-06  -
+    storm@A:3  trusted   london  2020-03-07  -
+
+    """
+  with_log(log, () => {
+    write_file("policy.json", rules)
+    expect tool("show storm --on 2020-02-07") == CommandResult { stdout }
+  })
+}

@@ -198,8 +198,12 @@ fn Trial.offer(edit self, event: Event, is_possible: Bool) -> Bool {
     @archive.record(date, event)
     @log = log
   } else {
-    expect @archive.record(date, event) fails events.Problem(_)
-    expect event_log.replay(@archive.policy, log, date) fails BadLine { .. }
+    var reason = "accepted"
+    @archive.record(date, event) catch events.Problem(problem) { reason = "{problem}" }
+    expect event_log.replay(@archive.policy, log, date) fails BadLine {
+      number: log.count("\n"),
+      reason,
+    }
   }
 
   is_possible
@@ -456,6 +460,31 @@ test "every order of three steps around a reading with bad files matches the mod
   for a in choices {
     for b in choices {
       for c in choices { _ = archive_after(chain + [a, b, c]) }
+    }
+  }
+}
+
+// A log's replay puts passes off, and a title with few copies finds those that it has missed in
+// another way than one with many.
+test "every order of three steps between rounds of routine checks matches the model" {
+  round: List<Step> = each(
+    [:wait(:day), :check_tape(:a, true)],
+    [:wait(:day)] + Tape.all.map(tape => Step.check_tape(tape, true)),
+  )
+  choices: List<Step> = [
+    :ingest(:storm, :a),
+    :duplicate(0, :d),
+    :migrate(:a, :c),
+    :check(0, false),
+    :check_tape(:b, false),
+    :pass_except(0, 0),
+    :discard_tape(:b, :logged),
+    :lose(:a),
+  ]
+
+  for a in choices {
+    for b in choices {
+      for c in choices { _ = archive_after(round + [a] + round + [b, c] + round) }
     }
   }
 }

@@ -1,7 +1,7 @@
 // Why a log with a line added replays as it did before, and then takes in that line.
 part of event_log
 
-type Outcome = read(Archive) | rejected
+type Outcome = read(Batch) | rejected
 
 fn is_readable(policy: Policy, log: Str, today: Date) -> Bool {
   _ = replay(policy, log, today) catch _ { return false }
@@ -9,39 +9,48 @@ fn is_readable(policy: Policy, log: Str, today: Date) -> Bool {
 }
 
 // This lets a proof call `replay_line`. It's none only if that doesn't return.
-fn after_line(archive: Archive, line: [u8], today: Date) -> Outcome? {
+fn after_line(batch: Batch, line: [u8], today: Date) -> Outcome? {
   claim if line.is_empty() and result is some(outcome) {
-    outcome is :read(now) and identical(now, archive)
+    outcome is :read(now) and identical(now, batch)
   }
 
-  claim if is_from_a_log(archive, today) and result is some(:read(now)) {
-    is_from_a_log(now, today)
-  }
+  claim if is_from_a_log(batch, today) and result is some(:read(now)) { is_from_a_log(now, today) }
 
-  claim every targets: List<Target> {
-    if result is some(outcome)
-        and says_discarded(line, today, targets)
-        and allows(archive, targets, today) {
-      outcome is :read(now) and is_discard_of(archive, targets, today, now)
+  claim every was: Archive {
+    every targets: List<Target> {
+      if result is some(outcome)
+          and batch.stands_for(was)
+          and says_discarded(line, today, targets)
+          and allows(was, targets, today) {
+        outcome is :read(now) and has_discarded(now, was, targets)
+      }
     }
   }
 
-  var next = copy archive
+  var next = copy batch
   replay_line(edit next, try line.utf8(), today) catch _ { return :rejected }
-  prove every targets: List<Target> {
-    if allows(archive, targets, today) and archive.adds_breaches(today, targets, next.breaches) {
-      next.breaches == archive.breaches
+  spec breaches = next.so_far().breaches
+  prove every was: Archive {
+    every targets: List<Target> {
+      if allows(was, targets, today) and was.adds_breaches(today, targets, breaches) {
+        breaches == was.breaches
+      }
     }
   } by {
-    if next.breaches[archive.breaches.size..].first() is some(breach) {
-      prove archive.would_be_short(targets, breach.title, today)
+    if breaches[was.breaches.size..].first() is some(breach) {
+      prove was.would_be_short(targets, breach.title, today)
     }
   }
 
   :read(next)
 }
 
-spec fn after_lines(start: Archive, lines: [[u8]], today: Date) -> Outcome? {
+spec fn has_discarded(now: Batch, was: Archive, targets: [Target]) -> Bool {
+  now.so_far().breaches == was.breaches
+    and every title: Text { now.copies(title) == was.copies_without(targets, title) }
+}
+
+spec fn after_lines(start: Batch, lines: [[u8]], today: Date) -> Outcome? {
   claim if is_from_a_log(start, today) and result is some(:read(now)) { is_from_a_log(now, today) }
 
   last = lines.last() else return :read(start)
@@ -49,9 +58,9 @@ spec fn after_lines(start: Archive, lines: [[u8]], today: Date) -> Outcome? {
 }
 
 spec fn then_line(so_far: Outcome?, line: [u8], today: Date) -> Outcome? {
-  some(:read(archive)) = so_far else return so_far
+  some(:read(batch)) = so_far else return so_far
   if line.size > 1 << 48 { return none }  // Code can't hold a longer one.
-  if line.size == 0 { so_far } else { after_line(archive, line, today) }
+  if line.size == 0 { so_far } else { after_line(batch, line, today) }
 }
 
 spec fn lines_of(log: [u8]) -> [[u8]] { without_mark(log).parts('\n') }
@@ -65,19 +74,12 @@ pub spec fn is_ended(log: [u8]) -> Bool {
   log.size == 0 or log == byte_order_mark.bytes or log[log.size - 1] == '\n'
 }
 
-// What's true of an archive that has only been given a log's lines.
-spec fn is_from_a_log(archive: Archive, today: Date) -> Bool {
+// What's true of a Batch that has only been given a log's lines.
+spec fn is_from_a_log(batch: Batch, today: Date) -> Bool {
+  archive = batch.so_far()
   archive.today <= today and every name: Text {
     if archive.titles.has(name) or archive.media.has(name) { is_good_name(name) }
   }
-}
-
-// Whether two archives differ in nothing but the day.
-spec fn has_same_records(a: Archive, b: Archive) -> Bool {
-  identical(a.policy, b.policy)
-    and identical(a.titles, b.titles)
-    and identical(a.media, b.media)
-    and a.breaches == b.breaches
 }
 
 spec fn allows(archive: Archive, targets: [Target], today: Date) -> Bool {
@@ -86,7 +88,7 @@ spec fn allows(archive: Archive, targets: [Target], today: Date) -> Bool {
     and every title: Text { not archive.would_be_short(targets, title, today) }
 }
 
-proof fn stays_rejected(start: Archive, lines: [[u8]], count: Int, today: Date) {
+proof fn stays_rejected(start: Batch, lines: [[u8]], count: Int, today: Date) {
   require 0 <= count <= lines.size, after_lines(start, lines[..count], today) is some(:rejected)
   claim after_lines(start, lines, today) is some(:rejected)
 
@@ -94,18 +96,18 @@ proof fn stays_rejected(start: Archive, lines: [[u8]], count: Int, today: Date) 
 }
 
 proof fn held_targets_can_be_logged(
-  start: Archive,
+  start: Batch,
   lines: [[u8]],
   today: Date,
   judged: Archive,
   targets: [Target],
 ) {
   require is_from_a_log(start, today), targets.size > 0, allows(judged, targets, today)
-  require after_lines(start, lines, today) is some(:read(found)) and has_same_records(judged, found)
+  require after_lines(start, lines, today) is some(:read(found)) and found.stands_for(judged)
   claim can_be_logged(targets)
 }
 
-proof fn added_line_is_read_last(start: Archive, log: [u8], line: [u8], longer: [u8], today: Date) {
+proof fn added_line_is_read_last(start: Batch, log: [u8], line: [u8], longer: [u8], today: Date) {
   require not line.has('\n'), log.ends_with("\n"), longer == log + line + ['\n']
   claim identical(
     after_lines(start, lines_of(longer), today),
@@ -127,7 +129,7 @@ proof fn added_line_is_read_last(start: Archive, log: [u8], line: [u8], longer: 
 }
 
 proof fn discard_is_replayed(
-  start: Archive,
+  start: Batch,
   lines: [[u8]],
   line: [u8],
   today: Date,
@@ -137,16 +139,8 @@ proof fn discard_is_replayed(
   require is_from_a_log(start, today),
     says_discarded(line, today, targets),
     allows(judged, targets, today)
-  require after_lines(start, lines, today) is some(:read(found)) and has_same_records(judged, found)
+  require after_lines(start, lines, today) is some(:read(found)) and found.stands_for(judged)
   claim if then_line(after_lines(start, lines, today), line, today) is some(outcome) {
-    outcome is :read(now) and is_discard_of(judged, targets, today, now)
-  }
-
-  if after_lines(start, lines, today) is some(:read(found)) {
-    prove every title: Text {
-      found.copies_without(targets, title) == judged.copies_without(targets, title)
-    }
-
-    prove allows(found, targets, today)
+    outcome is :read(now) and has_discarded(now, judged, targets)
   }
 }
