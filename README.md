@@ -194,6 +194,9 @@ Every module in src/ but main.stet is free of files and clocks. From a module be
   is next due after the interval for its kind of medium. A migration copies everything that the old
   medium holds, once each. A logged discard is a breach for just the titles that lost a copy and were
   then short, on its own date. [src/event_spec.stet](src/event_spec.stet) has the exact rules.
+- **Years of checks.** To be quick, a log is replayed through an `archive.Batch`, which puts off a
+  medium's pass until one of its titles is next used. It accepts the same events, and the archive that
+  it gives follows the same rules as if each pass had been recorded at once.
 - **Counting.** A medium counts once for a title if it holds a trusted copy, and otherwise not at
   all. A copy that is overdue, suspect, damaged, lost or discarded isn't trusted, and copying it
   doesn't make one that is. Only its own check restores trust, and a lost or discarded copy stays gone.

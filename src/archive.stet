@@ -190,6 +190,9 @@ pub fn Archive.check_site(self, site: Str) {
 }
 
 pub fn Archive.check_not_empty(self, medium: Str) {
+  claim succeeds == @holds(:all_on(medium))
+
+  proof holds_if_it_has_titles(self, medium)
   if @medium(medium).titles.is_empty() { fail Problem.medium_is_empty(medium) }
 }
 
@@ -651,15 +654,36 @@ fn Archive.find_excepted(self, medium: Str, names: [CopyName]) -> Set<CopyId> {
     excepted.extend(@find_held(:one(name)))
   }
 
-  // This stops at the first title that isn't named, however many the medium holds.
-  for title in @media[medium].titles {
+  if not @holds_others(medium, excepted) { fail Problem.every_copy_excepted(medium) }
+  excepted
+}
+
+// Whether a medium holds any copy but these. It stops at the first, however many there are.
+fn Archive.holds_others(self, medium: Str, ids: Set<CopyId>) -> Bool {
+  claim result == any id: CopyId {
+    @is_named(:all_on(medium), id.title, id.at) and not ids.has(id)
+  }
+
+  titles = @media[medium].titles
+  for title in titles {
+    invariant every id: CopyId {
+      if @is_named(:all_on(medium), id.title, id.at) { _rest.has(id.title) or ids.has(id) }
+    }
+
     for at, replica in @titles[title].lineage.copies {
-      if replica.medium != medium or replica.fate is not :held { continue }
-      if not excepted.has(CopyId { title, at }) { return excepted }
+      invariant every id: CopyId {
+        if id.title == title and id.at < at and @is_named(:all_on(medium), title, id.at) {
+          ids.has(id)
+        }
+      }
+
+      if replica.medium == medium and replica.fate is :held and not ids.has(CopyId { title, at }) {
+        return true
+      }
     }
   }
 
-  fail Problem.every_copy_excepted(medium)
+  false
 }
 
 fn Archive.find_all_held(self, targets: [Target]) -> List<CopyId> {

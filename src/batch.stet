@@ -13,32 +13,82 @@ pub type Batch {
   last_passes: Map<Text, Pass> = Map(),  // by medium
   passes_seen: Map<Text, Size> = Map(),  // how many there were when each title last caught up
 }
+  claim every medium, pass in @last_passes { @passed.get(pass.at) == medium }
+  claim every at, medium in @passed {
+    @archive.media.has(medium) and @last_passes.get(medium) is some(pass) and pass.at >= at
+  }
+  claim every _, seen in @passes_seen { seen <= @passed.size }
 
-pub fn Batch.new(take archive: Archive) -> Batch { Batch { archive } }
+pub fn Batch.new(take archive: Archive) -> Batch {
+  claim result.stands_for(old archive)
 
-// Accepts the same events as `Archive.record`, to the same effect.
+  Batch { archive }
+}
+
+// Keeps to the same rules as `Archive.record`.
 pub fn Batch.record(edit self, date: Date, event: Event) {
-  if not @passed.is_empty() {
-    for title in @archive.titles_in(event) { @catch_up(title, skipped: Set()) }
+  spec before = old self
+  claim succeeds == before.so_far().accepts(date, event)
+  claim if succeeds { before.so_far().has_records_after(date, event, @so_far()) }
+  claim every was: Archive {
+    if before.stands_for(was) and was.today <= date {
+      succeeds == was.accepts(date, event) and if succeeds { @follows(was, date, event) }
+    }
   }
 
+  if not @passed.is_empty() { @catch_up_all(@archive.titles_in(event), skipped: Set()) }
+  spec ready = self
+  proof gets_ready(before, ready, date, event)
   match event {
     :passed(:all_on(medium)) => @record_pass(date, medium)
     :passed_except(medium, names) => @record_pass_except(date, medium, names)
-    else => @archive.record(date, event)
+    else => @record_at_once(date, event)
   }
+
+  proof keeps_records(before.archive, ready.archive, date, event, @archive)
 }
 
 // The archive, with every event's effects.
 pub fn Batch.finish(take self) -> Archive {
-  for medium in @last_passes.keys() {
-    for title in @archive.media[medium].titles.keys() { @catch_up(title, skipped: Set()) }
+  spec before = old self
+  claim before.stands_for(result) and result.today == before.so_far().today
+
+  media = @last_passes.keys()
+  for done, medium in media {
+    invariant before.means_the_same(self)
+    invariant every earlier in media[..done] {
+      every title: Text {
+        if before.archive.reaches(:all_on(earlier), title) { @is_caught_up(title) }
+      }
+    }
+
+    @catch_up_all(@archive.titles_on(medium), skipped: Set())
   }
+
+  prove every title: Text { @archive.copies(title) == @copies(title) }
 
   @archive
 }
 
+fn Batch.record_at_once(edit self, date: Date, event: Event) {
+  spec before = old self
+  proved require passed_medium(event) is none and before.is_ready_for(event)
+  claim succeeds == before.archive.accepts(date, event)
+  claim if succeeds { before.archive.has_records_after(date, event, @archive) }
+  claim if succeeds { before.is_followed_by(date, event, self) }
+
+  @archive.record(date, event)
+  proof follows_at_once(before, date, event, self)
+}
+
 fn Batch.record_pass(edit self, date: Date, medium: Str) {
+  spec before = old self
+  spec event = Event.passed(:all_on(medium))
+  claim succeeds == before.archive.accepts(date, event)
+  claim if succeeds { before.archive.has_records_after(date, event, @archive) }
+  claim if succeeds { before.has_noted_pass(date, medium, self) }
+  claim if succeeds { before.is_followed_by(date, event, self) }
+
   @archive.check_order(date)
   due = @archive.medium(medium).next_check(date)
   @archive.check_not_empty(medium)
@@ -46,25 +96,89 @@ fn Batch.record_pass(edit self, date: Date, medium: Str) {
   @archive.today = date
   @last_passes[medium] = Pass { at: @passed.size, due }
   @passed.push(medium)
+  proof follows_pass(before, date, medium, self)
 }
 
+// As in `Archive.record_pass_except`, the good copies get their pass before any doubt is cast.
 fn Batch.record_pass_except(edit self, date: Date, medium: Str, names: [CopyName]) {
+  spec before = old self
+  spec event = Event.passed_except(medium, names)
+  proved require before.is_ready_for(event)
+  claim succeeds == before.archive.accepts(date, event)
+  claim if succeeds { before.archive.has_records_after(date, event, @archive) }
+  claim if succeeds { before.is_followed_by(date, event, self) }
+
   @archive.check_order(date)
   failed = @archive.find_excepted(medium, names)
   @record_pass(date, medium)
-  for name in names { @catch_up(name.title, skipped: failed) }
-
+  spec noted = self
+  @catch_up_all(names.map(name => name.title), skipped: failed)
+  spec passed = self
   @archive.damage_copies(failed.keys())
+  prove every title: Text {
+    if before.archive.involves(event, title) {
+      noted.has_caught_up(title, failed, passed)
+    } else {
+      noted.has_left_alone(title, passed)
+    }
+  }
+
+  prove noted.archive.differs_only_in_copies(@archive)
+  proof ends_with_same_records(before.archive, date, event, noted.archive, @archive)
+  proof follows_pass_except(before, date, medium, names, failed, noted, passed, self)
+}
+
+fn Batch.catch_up_all(edit self, titles: [Text], skipped: Set<CopyId>) {
+  spec before = old self
+  claim before.has_same_passes(self)
+  claim every title: Text {
+    if titles.has(title) {
+      before.has_caught_up(title, skipped, self)
+    } else {
+      before.has_left_alone(title, self)
+    }
+  }
+
+  claim if skipped.is_empty() { before.means_the_same(self) }
+
+  for done, title in titles {
+    invariant before.has_same_passes(self)
+    invariant every other: Text {
+      if titles[..done].has(other) {
+        before.has_caught_up(other, skipped, self)
+      } else {
+        before.has_left_alone(other, self)
+      }
+    }
+
+    @catch_up(title, skipped)
+  }
 }
 
 // Gives a title's copies the passes that they've missed, apart from the `skipped` copies.
 fn Batch.catch_up(edit self, title: Str, skipped: Set<CopyId>) {
+  spec before = old self
+  spec was = before.archive.copies(title)
+  claim before.has_same_passes(self) and before.has_caught_up(title, skipped, self)
+  claim every other: Text { other == title or before.has_left_alone(other, self) }
+
   seen = replace(edit @passes_seen.get_or_insert(title, 0), @passed.size)
   if seen == @passed.size { return }
   missed = @passes_since(seen, title)
   if missed.is_empty() { return }
   edit lineage = @archive.titles[title].lineage
   for at in 0..lineage.copies.size {
+    invariant lineage.copies.size == was.size and every other, replica in was {
+      lineage.copies[other]
+        == if other >= at or skipped.has(CopyId { title, at: other }) {
+          replica
+        } else {
+          before.copies(title)[other]
+        }
+    }
+
+    invariant every name: Text { has_copy_on(lineage.copies, name) == has_copy_on(was, name) }
+
     replica = lineage.copies[at]
     due = missed.get(replica.medium) else continue
     if replica.fate is not :held or replica.condition is :damaged { continue }
@@ -75,11 +189,33 @@ fn Batch.catch_up(edit self, title: Str, skipped: Set<CopyId>) {
 // When each of a title's media is next due, if it has passed since there were `seen` passes. A
 // title may be on every tape, or have missed years of checks, so this searches the shorter list.
 fn Batch.passes_since(self, seen: Size, title: Str) -> Map<Text, Date> {
+  proved require seen <= @passed.size
+  claim result.is_empty() or @archive.titles.has(title)
+  claim every replica in @archive.copies(title) {
+    if replica.fate is :held {
+      result.get(replica.medium) == @due_since(seen, replica.medium)
+    }
+  }
+
   var found = Map<Text, Date>()
   copies = (@archive.titles.get(title) else return found).lineage.copies
   if @passed.size - seen < copies.size {
-    for medium in @passed[seen..] {
+    media = @passed[seen..]
+    for done, medium in media {
+      invariant every name: Text {
+        found.get(name)
+          == if media[..done].has(name) and @archive.reaches(:all_on(name), title) {
+            @due_since(seen, name)
+          } else {
+            none
+          }
+      }
+
       if @archive.media[medium].titles.has(title) { found[medium] = @last_passes[medium].due }
+    }
+
+    prove every name, pass in @last_passes {
+      if pass.at >= seen { media[pass.at - seen] == name }
     }
   } else {
     for replica in copies {
@@ -94,6 +230,10 @@ fn Batch.passes_since(self, seen: Size, title: Str) -> Map<Text, Date> {
 
 // The titles whose copies an event may read or change, other than by passing a whole medium.
 fn Archive.titles_in(self, event: Event) -> List<Text> {
+  claim every title: Text {
+    if @involves(event, title) { result.has(title) }
+  }
+
   match event {
     :title(_, _) | :medium(_, _, _) | :moved(_, _) | :passed(:all_on(_)) => []
     :ingested(title, _) => [title]
@@ -109,4 +249,8 @@ fn Archive.titles_in(self, event: Event) -> List<Text> {
   }
 }
 
-fn Archive.titles_on(self, medium: Str) -> List<Text> { @media.get(medium)?.titles.keys() else [] }
+fn Archive.titles_on(self, medium: Str) -> List<Text> {
+  claim every title: Text { result.has(title) == @reaches(:all_on(medium), title) }
+
+  @media.get(medium)?.titles.keys() else []
+}

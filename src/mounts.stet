@@ -3,9 +3,9 @@ part proofs/logging_readings
 
 import time { Date }
 import ./archive { Archive, is_safe }
-import ./events { Problem, Target }
+import ./events { Target }
 import ./lineage { has_copy_on }
-import ./outlook { Forecast, Outlook, holds_if_it_has_titles, stays_safe }
+import ./outlook { Forecast, Outlook, stays_safe }
 import ./reading_order { Reading }
 
 pub type Limit = Int where it >= 1
@@ -50,10 +50,7 @@ pub fn choose(archive: Archive, request: Request) -> Answer {
   through = request.through else archive.today
   if through < archive.today { fail ThroughTooEarly { through, today: archive.today } }
   if request.site is some(site) { archive.check_site(site) }
-  if request.free is some(name) {
-    proof holds_if_it_has_titles(archive, name)
-    if archive.medium(name).titles.is_empty() { fail Problem.medium_is_empty(name) }
-  }
+  if request.free is some(name) { archive.check_not_empty(name) }
 
   outlook = Outlook { through, free: request.free }
   var media = outlook.readable_media(archive)

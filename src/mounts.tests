@@ -1,3 +1,4 @@
+import ./events { Problem }
 import ./fixtures { archive_after, today }
 
 // Each listed medium, with the titles that it rescues and helps. By `today` the disks have lapsed.

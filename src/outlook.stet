@@ -3,7 +3,8 @@ part proofs/outlook
 
 import time { Date }
 import ./archive {
-  Archive, CopyId, Medium, Title, is_safe, same_members_same_size, sites_of, trusted_media,
+  Archive, Medium, Title, holds_if_it_has_titles, is_safe, same_members_same_size, sites_of,
+  trusted_media,
 }
 import ./lineage { Replica, has_copy_on }
 import ./policy { Coverage, Rule, Shortfall }

@@ -49,19 +49,3 @@ proof fn reading_more_is_no_worse(outlook: Outlook, archive: Archive, fewer: [Te
     }
   }
 }
-
-pub proof fn holds_if_it_has_titles(archive: Archive, name: Str) {
-  claim archive.holds(:all_on(name))
-    == (archive.media.get(name) is some(medium) and not medium.titles.is_empty())
-
-  if archive.media.get(name) is some(medium) and not medium.titles.is_empty() {
-    title = medium.titles.keys()[0]
-    prove medium.titles.has(title) and has_copy_on(archive.copies(title), name)
-    found =
-      archive.copies(title).find_where(replica => replica.medium == name and replica.fate is :held)
-    if found is some(at) {
-      id = CopyId { title, at }
-      prove archive.is_named(:all_on(name), id.title, id.at)
-    }
-  }
-}
