@@ -56,6 +56,9 @@ const storm_refused = CommandResult {
 
 const log_changed = error("the log changed meanwhile, so nothing was added to it: try again")
 
+const policy_changed =
+  error("the policy changed meanwhile, so nothing was added to the log: try again")
+
 fn cut_short(line: Int) -> CommandResult {
   error("line {line}: this line has no line end, so it may have been cut short")
 }
@@ -365,9 +368,11 @@ fn saved_log() -> Text { read_file("log.txt") else panic("there's a log") }
 // one. Returns each run's answer, and the log that it left.
 fn outcomes_of_race(command: Str, other: concurrent fn()) -> List<(CommandResult, Text?)> {
   log = saved_log()
+  rules = read_file("policy.json") else panic("there's a policy")
   var outcomes = List<(CommandResult, Text?)>()
   loop {
     write_file("log.txt", log)
+    write_file("policy.json", rules)
     (answer, acted) =
       sim.pause_at_file_operation(outcomes.size + 1, 1m, () => tool(command), _ => other())
     if acted is none { break }
@@ -411,6 +416,34 @@ test "neither a refusal nor a dry run's answer stands if the log grew meanwhile"
     var outcomes = outcomes_of_race(command, () => add_to_log(theirs))
     outcomes.dedup()
     expect outcomes == [(answer, log + theirs), (log_changed, log + theirs)]
+  })
+}
+
+test "whenever the policy changes, a discard goes by the new one or gives up, until the last instant"
+    with scenarios {
+  log = storm_on(["A", "B"])
+  two_copy_policy = one_copy_policy.replace(`"copies": 1`, `"copies": 2`)
+  refused = (
+    CommandResult {
+      exit_code: 1,
+      stdout: "Refused: 1 title would fall short\n  storm would lack 1 copy\n",
+    },
+    log,
+  )
+  (command, allowed) = each(
+    ("discard A", (logged, "{log}2027-01-08 discarded A\n")),
+    ("discard -n A", (CommandResult { stdout: "Allowed, but not logged\n" }, log)),
+  )
+  (old_rules, new_rules, by_old, by_new) = each(
+    (one_copy_policy, two_copy_policy, allowed, refused),
+    (two_copy_policy, one_copy_policy, refused, allowed),
+  )
+  with_log(log, () => {
+    write_file("policy.json", old_rules)
+    var outcomes = outcomes_of_race(command, () => write_file("policy.json", new_rules))
+      .map(((answer, left)) => (answer, left else panic("there's a log")))
+    outcomes.dedup()
+    expect outcomes == [by_new, (policy_changed, log), by_old]
   })
 }
 
