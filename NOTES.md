@@ -24,6 +24,7 @@
     is allowed on any day from the report's to the `--through` day, if nothing else happens.
 13. After `passed MEDIUM except COPY...`, no copy that it names is counted, and every other undamaged
     copy on that medium is trusted. If it's rejected, it changes nothing.
+14. A discard is never allowed by a policy that was changed before its turn came.
 
 ## Other rules
 - A location rule is a least number of different sites, and a list of sites that must each hold a
@@ -40,6 +41,8 @@
 - A log with an ended line that isn't UTF-8 is rejected as a whole, with no line number, even if its
   last line is also cut short.
 - Today is the machine's local date. The `discard` command always goes by it.
+- A discard exits with 2 at once if the policy is bad when it starts, without waiting for its turn.
+- A policy has changed only if its text has, so touching it or saving the same text stops no discard.
 - Copies that are discarded in one call are judged together, and all of them go or none does.
 - Even a damaged copy may not be discarded while its title is short.
 - A damaged copy recovers by passing a check that names it, and not by `passed MEDIUM`. The copies

@@ -38,8 +38,8 @@ can't pass, so write to it first. **A plan's new copies mustn't go on a failed m
 wouldn't count until checked.
 
 The exit code is 0 if all is well, 1 for an endangered title or a refused discard, 2 for bad input,
-a file that can't be read or saved or a log that changed during a discard, and 3 if the output was
-lost.
+a file that can't be read or saved or a log or policy that changed during a discard, and 3 if the
+output was lost.
 
 ## Which media to read
 
@@ -83,6 +83,12 @@ isn't a medium that holds copies.
 [example/policy.json](example/policy.json) lists the `sites`, the `check_every_days` for each kind of
 medium, and the `classes` of title. A class gives its number of `copies`. It may also give a least
 number of different `sites`, and `required_sites` that must each hold a copy.
+
+Discards take turns at the log, and each goes by the policy as it is when its turn comes. If the policy
+is changed or replaced while `discard` is deciding, even in a dry run, it adds nothing and exits with 2,
+so run it again. **A change in the last instant, between that check and the write, may not be
+weighed.** If the discard then leaves a title short, `status` lists it as a breach. A policy from a pipe
+is read once, before the wait.
 
 ## The log
 
@@ -224,6 +230,8 @@ Every module in src/ but main.stet is free of files and clocks. From a module be
   `--through` day: with no readings, with the listed ones, and if every medium were read. With `--free`,
   that's about the medium's own titles. If the listed readings leave none of those short, then once
   they're recorded, the medium may be discarded on any day from the report's to the `--through` day.
+- **A discard's policy.** The command allows a discard only if, after deciding in its turn, it has
+  checked that the policy it went by is still current. That the check notices a change is only tested.
 - **Writing the log.** Only the `discard` command writes a file, and it only appends: nothing is
   replaced, cut or written over. A dry run writes nothing. Any other discard succeeds only after a
   write and then a sync have succeeded. What it writes, and that a refused discard writes nothing, are

@@ -77,12 +77,13 @@ BadPolicy is Shown {
   fn text(self) -> Text { "policy: {@reason}" }
 }
 
-type LogError = changed | not_saved(io.Error)
+type DiscardError = log_changed | policy_changed | not_saved(io.Error)
 
-LogError is Shown {
+DiscardError is Shown {
   fn text(self) -> Text {
     match self {
-      :changed => "the log changed meanwhile, so nothing was added to it: try again"
+      :log_changed => "the log changed meanwhile, so nothing was added to it: try again"
+      :policy_changed => "the policy changed meanwhile, so nothing was added to the log: try again"
       :not_saved(cause) =>
         "{cause}: the discard isn't safely logged, but its line may be in the log"
     }
@@ -92,11 +93,22 @@ LogError is Shown {
 // The archivist dates the log by the local calendar, so UTC could put today's lines in the future.
 fn today() -> Date { zone.local(system.time_zone()).to_local(Clock.now()).date }
 
-fn read_policy(file: cli.File) -> Policy {
-  text = io.read_text(file.path())
+// A policy, and what it takes to notice a change to it.
+data PolicyFile { policy: Policy, path: Path, text: Text, is_piped: Bool }
+
+fn read_policy(file: cli.File) -> PolicyFile {
+  path = file.path()
+  is_piped = io.stat(path) is some(stat) and stat.kind is not :file
+  text = io.read_text(path)
   policy = Policy.parse(text) catch e { fail BadPolicy { reason: "{e}" } }
   event_log.check_names(policy) catch e { fail BadPolicy { reason: "{e}" } }
-  policy
+  PolicyFile { policy, path, text, is_piped }
+}
+
+// This compares the text, since an edit may keep a file's size and time. A pipe can be read only
+// once, so what came through it stands unless a file has taken its place.
+fn PolicyFile.is_current(self) -> Bool {
+  if io.stat(@path)?.kind == :file { io.read(@path) == @text.bytes } else { @is_piped }
 }
 
 fn log_text(path: Path, take bytes: List<u8>) -> Text {
@@ -115,7 +127,8 @@ fn log_text(path: Path, take bytes: List<u8>) -> Text {
 
 fn read_archive(options: Options, when: When) -> Archive {
   path = options.log.path()
-  event_log.replay(read_policy(options.policy), log_text(path, io.read(path)), when.on else today())
+  policy = read_policy(options.policy).policy
+  event_log.replay(policy, log_text(path, io.read(path)), when.on else today())
 }
 
 // The decision and its line are made in one turn at the log, so that two runs can't each rely on
@@ -125,18 +138,30 @@ fn discard(options: Options, names: Targets, is_dry_run: Bool) -> Outcome {
   claim if succeeds and not is_dry_run { append returned _ }
   claim never uses files except [files.read, take_turn, append]
 
+  // It decides in its turn, and the policy that it went by is afterward found to be current.
+  claim before event_log.with_discard(_, _, _, _) { is_dry_run or take_turn returned _ }
+  claim before append(_, _, _) { last PolicyFile.is_current returned true }
+  claim if succeeds {
+    after event_log.with_discard(policy, _, _, _) returned _ {
+      last PolicyFile.is_current(checked) returned true and identical(checked.policy, policy)
+    }
+  }
+
   targets = names.map(name => event_log.parse_target(name))
-  policy = read_policy(options.policy)
+
+  // The policy is first read before the turn, so that a slow pipe keeps no other discard waiting.
+  var rules = read_policy(options.policy)
   path = options.log.path()
   file = if is_dry_run { io.open(path) } else { take_turn(path) }
+  if not rules.is_current() { rules = read_policy(options.policy) }
   seen = file.stat()
   log = log_text(path, file.read_all())
-  longer = event_log.with_discard(policy, log, today(), targets) catch e {
-    check_unchanged(seen, io.stat(path))
+  longer = event_log.with_discard(rules.policy, log, today(), targets) catch e {
+    check_inputs(rules, path, seen)
     fail e
   }
 
-  check_unchanged(seen, io.stat(path))
+  check_inputs(rules, path, seen)
   if is_dry_run {
     return Outcome { text: "Allowed, but not logged\n", is_ok: true }
   }
@@ -155,10 +180,15 @@ fn take_turn(path: Path) -> io.File {
   file
 }
 
+fn check_inputs(rules: PolicyFile, log: Path, seen: io.Stat) {
+  if not rules.is_current() { fail DiscardError.policy_changed }
+  check_unchanged(seen, io.stat(log))
+}
+
 // Other programs take no lock, so an answer only stands if the log is still as it was `seen`. A
 // pipe has been read to its end, and can't grow.
 fn check_unchanged(seen: io.Stat, now: io.Stat?) {
-  if seen.kind is :file and now != seen { fail LogError.changed }
+  if seen.kind is :file and now != seen { fail DiscardError.log_changed }
 }
 
 // Adds to the end of the log in one write, and waits until that's on disk. `io.append_lines` won't
@@ -181,7 +211,7 @@ fn append(path: Path, seen: io.Stat, addition: Str) {
     file.sync()
     io.sync_parent(path)
   } catch e {
-    fail LogError.not_saved(e)
+    fail DiscardError.not_saved(e)
   }
 }
 
