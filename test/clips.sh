@@ -1,0 +1,40 @@
+#!/bin/sh
+# With 30 clips that are on each of 30,000 tapes, mounts takes at most about twice as long as status.
+set -eu
+. "$(dirname "$0")/timing.sh"
+own=${TITLES_PER_TAPE:-7}
+
+cat > policy.json <<END
+{"sites": ["here", "there", "vault"], "check_every_days": {"tape": 730},
+ "classes": {"news": {"copies": 2, "sites": 2},
+             "clip": {"copies": 3, "sites": 2, "required_sites": ["vault"]}}}
+END
+
+# A third of the tapes are overdue, and so is the one that has the clips' vault copies.
+awk -v own="$own" -v day=2020-01-01 'BEGIN {
+  print day, "medium V tape at vault"
+  for (c = 0; c < 30; c++) print day, "title clip" c, "clip\n" day, "ingested clip" c, "to V"
+  for (g = 0; g < 15000; g++) {
+    if (g == 5000) day = "2026-01-01"
+    print day, "medium A" g, "tape at here"
+    print day, "medium B" g, "tape at there"
+    for (n = 0; n < own + 30; n++) {
+      title = n < own ? "v" g "-" n : "clip" n - own
+      if (n < own) print day, "title", title, "news"
+      print day, "ingested", title, "to A" g
+      print day, "ingested", title, "to B" g
+    }
+  }
+}' > log.txt
+
+# compare THROUGH OPTION...
+compare() {
+  timed status 120 -l log.txt status --on "$1"
+  timed found "$(times_as_long 2)" -l log.txt mounts --on 2027-01-08 --through "$@"
+}
+
+compare 2027-01-08
+grep -q '^Media to read on 2027-01-08: 10001$' found
+compare 2028-06-01
+grep -q '^Media to read on 2027-01-08: 30001$' found
+grep -q ' 0 with them$' found
