@@ -1,5 +1,5 @@
 // Puts media in the order that does the most good soonest. It keeps a score for each medium, and
-// after a reading weighs again only the titles on that one.
+// after a reading weighs again only the titles that it helped.
 import ./archive { Archive, Title }
 import ./outlook { Outlook }
 import ./policy { Coverage, Rule }
@@ -36,6 +36,17 @@ pub proof fn help_never_starts(need: Need, taken: Gain, offered: Gain) {
     or not (need.after(taken).is_helped_by(offered) or need.after(taken).is_helped_by(:extra_copy))
 }
 
+// A reading that doesn't help a title has no bearing on whether the next one does, even at the same
+// site. So that title's need and offers can stay as they are.
+pub proof fn no_help_is_no_change(need: Need, taken: Gain, offered: Gain) {
+  require need.copies >= 0, need.sites >= 0, need.required_sites >= 0
+  require need.required_sites > 0 or (taken != :required_site and offered != :required_site)
+  require not need.is_helped_by(taken)
+
+  claim need.after(taken).is_helped_by(offered) == need.is_helped_by(offered)
+  claim not need.after(taken).is_helped_by(:extra_copy)
+}
+
 fn gain_at(site: Str, rule: Rule, coverage: Coverage) -> Gain {
   if coverage.sites.has(site) { return :extra_copy }
   if rule.required_sites.has(site) { :required_site } else { :new_site }
@@ -46,8 +57,9 @@ data Offer { candidate: Size, gain: Gain }
 
 data ShortTitle { need: Need, offers: List<Offer> }
 
-// A medium that may be listed, and the indexes of the short titles that it has an offer for.
-data Candidate { reading: Reading, titles: List<Size> = [] }
+// A medium that may be listed, and where its offers are: the index of a title, and then of an
+// offer.
+data Candidate { reading: Reading, offers: List<(Size, Size)> = [] }
 
 data Scores { candidates: Map<Text, Candidate>, titles: List<ShortTitle> = [] }
 
@@ -60,8 +72,8 @@ fn Scores.add_title(edit self, archive: Archive, outlook: Outlook, title: Title)
     if not replica.is_unproven(outlook.through) or coverage.media.has(replica.medium) { continue }
     at = @candidates.position(replica.medium) else continue
     edit candidate = @candidates.value_at(at)
-    if candidate.titles.last() == index { continue }  // Two copies on one tape count as one.
-    candidate.titles.push(index)
+    if candidate.offers.last()?.0 == index { continue }  // Two copies on one tape count as one.
+    candidate.offers.push((index, offers.size))
     gain = gain_at(candidate.reading.site, title.rule, coverage)
     offers.push(Offer { candidate: at, gain })
   }
@@ -87,19 +99,27 @@ fn Scores.tally(edit self, index: Size, change: Int) {
   }
 }
 
+// A title may be on every tape, so its offers are weighed again only if some may have changed.
 fn Scores.suppose_pass(edit self, passed: Size) {
   site = copy @candidates.value_at(passed).reading.site
-  for index in replace(edit @candidates.value_at(passed).titles, []) {
-    at = @titles[index].offers.find_where(offer => offer.candidate == passed) else continue
+  for (index, at) in replace(edit @candidates.value_at(passed).offers, []) {
+    gain = @titles[index].offers[at].gain
+    if not @titles[index].need.is_helped_by(gain) { continue }
+    need = @titles[index].need.after(gain)
+
+    // No site is taken, and every offer still helps if even the least gain does.
+    if gain is :extra_copy and need.is_helped_by(:extra_copy) {
+      @titles[index].need = need
+      continue
+    }
+
     @tally(index, -1)
     edit title = @titles[index]
-    title.need = title.need.after(title.offers.swap_remove(at).gain)
+    title.need = need
     for edit offer in title.offers {
       if @candidates.value_at(offer.candidate).reading.site == site { offer.gain = :extra_copy }
     }
 
-    // A title that's on every tape would otherwise be weighed again for each one.
-    if not title.offers.any(offer => title.need.is_helped_by(offer.gain)) { title.offers.clear() }
     @tally(index, 1)
   }
 }
