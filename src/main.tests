@@ -984,3 +984,17 @@ test "a routine check reaches just the copies that were undamaged and on the dis
     expect tool("show storm --on 2020-02-07") == CommandResult { stdout }
   })
 }
+
+test "a plan's count of media has no comma" with scenarios {
+  stdout = """
+    derby
+      copy derby@A to 1200 more media, at any site
+    storm
+      copy storm@A to 1200 more media, at any site
+
+    """
+  with_log(storm_and_derby, () => {
+    write_file("policy.json", two_site_policy.replace(`"copies": 2, "sites": 2`, `"copies": 1202`))
+    expect tool("plan --on 2020-02-01") == CommandResult { exit_code: 1, stdout }
+  })
+}
