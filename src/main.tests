@@ -998,3 +998,27 @@ test "a plan's count of media has no comma" with scenarios {
     expect tool("plan --on 2020-02-01") == CommandResult { exit_code: 1, stdout }
   })
 }
+
+test "every command gives its counts in plain digits, however large they are" with scenarios {
+  var log = "2020-01-01 medium A tape at s0\n"
+  for n in 0..1000 {
+    log += "2020-01-01 title v{n} news\n2020-01-01 ingested v{n} to A\n"
+  }
+
+  sites = json.encode(List.filled_by(1002, n => "s{n}"))
+  rules = `{"sites": SITES, "check_every_days": {"tape": 30},`.replace("SITES", sites)
+    + ` "classes": {"news": {"copies": 1000002, "sites": LEAST}}}`
+  (command, least, counts) = each(
+    ("status", 1002, "1000 of 1000 titles"),
+    ("plan", 1, "1000001 more media"),
+    ("mounts", 1002, "lack 1000001 copies, 1001 sites"),
+    ("show v0", 1002, "lacks 1000002 copies, 1002 sites"),
+    ("discard A", 1002, "Refused: 1000 titles"),
+  )
+  with_log(log, () => {
+    write_file("policy.json", rules.replace("LEAST", "{least}"))
+    stdout = tool(command).stdout
+    expect stdout.count(",") == stdout.count(", ")
+    expect stdout.contains(counts)
+  })
+}
