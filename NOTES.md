@@ -70,8 +70,7 @@
 - `mounts --free` judges every title on the medium, even one whose copy there is damaged, as a discard
   does.
 - A `--limit` of 2^63 or more is refused as out of range.
-- What a title "would lack" is worded the same in `mounts` as in a refused discard, so that alone has
-  a comma from 1,000 copies up.
+- Every count in an answer is plain digits, with no commas.
 - A logged discard that should have been refused still takes its copies, and `status` lists the
   breach. It's judged by today's policy, on the copies that were trusted on its own date. A breach
   doesn't affect the exit code.

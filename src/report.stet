@@ -55,7 +55,7 @@ fn steps(archive: Archive, title: Str) -> List<Text> {
   for site in work.copy_to_sites { lines.push("copy {source} to a medium at {site}") }
   if work.copies_anywhere > 0 {
     lines.push(
-      "copy {source} to {work.copies_anywhere.with_noun("more medium", "more media")}, at any site"
+      "copy {source} to {count_of(work.copies_anywhere, "more medium", "more media")}, at any site"
     )
   }
 
@@ -126,10 +126,15 @@ fn would_lack(name: Str, shortfall: Shortfall) -> Text {
 
 fn lacks(shortfall: Shortfall) -> Text {
   var parts = List<Text>()
-  if shortfall.copies > 0 { parts.push(shortfall.copies.with_noun("copy", "copies")) }
-  if shortfall.sites > 0 { parts.push(shortfall.sites.with_noun("site", "sites")) }
+  if shortfall.copies > 0 { parts.push(count_of(shortfall.copies, "copy", "copies")) }
+  if shortfall.sites > 0 { parts.push(count_of(shortfall.sites, "site", "sites")) }
   for site in shortfall.required_sites { parts.push("required site {site}") }
   parts.join(", ")
 }
 
-fn titles(count: Int) -> Text { count.with_noun("title", "titles") }
+fn titles(count: Int) -> Text { count_of(count, "title", "titles") }
+
+// `Int.with_noun` would put commas in a large count.
+fn count_of(count: Int, singular: Str, plural: Str) -> Text {
+  "{count} {if count == 1 { singular } else { plural }}"
+}
