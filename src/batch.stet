@@ -124,7 +124,6 @@ fn Batch.record_pass_except(edit self, date: Date, medium: Str, names: [CopyName
   }
 
   prove noted.archive.differs_only_in_copies(@archive)
-  proof ends_with_same_records(before.archive, date, event, noted.archive, @archive)
   proof follows_pass_except(before, date, medium, names, failed, noted, passed, self)
 }
 
@@ -212,10 +211,6 @@ fn Batch.passes_since(self, seen: Size, title: Str) -> Map<Text, Date> {
       }
 
       if @archive.media[medium].titles.has(title) { found[medium] = @last_passes[medium].due }
-    }
-
-    prove every name, pass in @last_passes {
-      if pass.at >= seen { media[pass.at - seen] == name }
     }
   } else {
     for replica in copies {

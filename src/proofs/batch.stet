@@ -130,6 +130,7 @@ spec fn Archive.reaches(self, target: Target, title: Str) -> Bool {
   }
 }
 
+// Whether an event may read or change this title's copies, other than by passing a whole medium.
 spec fn Archive.involves(self, event: Event, title: Str) -> Bool {
   match event {
     :title(_, _) | :medium(_, _, _) | :moved(_, _) | :passed(:all_on(_)) => false
@@ -169,6 +170,7 @@ proof fn accepts_the_same(a: Archive, b: Archive, date: Date, event: Event) {
   names_the_same(a, b)
 }
 
+// Catching up doesn't change which events are accepted.
 proof fn gets_ready(batch: Batch, ready: Batch, date: Date, event: Event) {
   require batch.means_the_same(ready)
   claim ready.archive.accepts(date, event) == batch.archive.accepts(date, event)
@@ -179,22 +181,11 @@ proof fn gets_ready(batch: Batch, ready: Batch, date: Date, event: Event) {
   } by {
     accepts_the_same(batch.archive, was, date, event)
   }
-
-  accepts_the_same(batch.archive, ready.archive, date, event)
 }
 
 proof fn keeps_records(a: Archive, b: Archive, date: Date, event: Event, now: Archive) {
   require a.differs_only_in_copies(b), b.has_records_after(date, event, now)
   claim a.has_records_after(date, event, now)
-
-  names_the_same(a, b)
-}
-
-proof fn ends_with_same_records(was: Archive, date: Date, event: Event, a: Archive, b: Archive) {
-  require a.differs_only_in_copies(b), was.has_records_after(date, event, a)
-  claim was.has_records_after(date, event, b)
-
-  names_the_same(a, b)
 }
 
 // The titles that the event involves have caught up, and it does nothing to the others.
@@ -226,6 +217,7 @@ proof fn follows_at_once(batch: Batch, date: Date, event: Event, now: Batch) {
         prove now.copies(title) == now.archive.copies(title)
         has_same_outcome(archive, was, date, event, title, now.copies(title))
       } else {
+        // The event leaves this title alone, whether or not it has had its passes.
         is_left_alone(archive, date, event, title, now.archive.copies(title))
         is_left_alone(was, date, event, title, now.copies(title))
       }
@@ -312,10 +304,7 @@ proof fn starts_the_same(was: [Replica], now: [Replica], count: Int) {
 
   claim every at in 0..count { now[at] == was[at] }
 
-  if count > 0 {
-    starts_the_same(was, now, count - 1)
-    prove inherits_doubt(now, count - 1) == inherits_doubt(was, count - 1)
-  }
+  if count > 0 { starts_the_same(was, now, count - 1) }
 }
 
 // A medium's later pass overrides an earlier one.
@@ -324,6 +313,7 @@ proof fn follows_pass(batch: Batch, date: Date, medium: Str, now: Batch) {
   claim batch.is_followed_by(date, :passed(:all_on(medium)), now)
 }
 
+// The pass is `noted`, the named titles have then `passed`, and `now` their bad files are damaged.
 proof fn follows_pass_except(
   batch: Batch,
   date: Date,
@@ -422,8 +412,4 @@ proof fn has_no_bad_file(
   require every at: Int { not was.is_excepted(names, title, at) }
   require was.is_after_pass(:all_on(medium), [], due, title, now)
   claim was.is_after_pass_except(medium, names, due, title, now)
-
-  prove every at in 0..now.size {
-    if inherits_doubt(now, at) { inherits_doubt(was.copies(title), at) }
-  }
 }

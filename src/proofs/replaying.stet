@@ -117,7 +117,6 @@ proof fn added_line_is_read_last(start: Batch, log: [u8], line: [u8], longer: [u
   text = without_mark(log)
   body = text[..text.size - 1]
   prove without_mark(longer) == body + ['\n'] + (line + ['\n'])
-  parts_join(body, '\n', [])
   parts_join(line, '\n', [])
   parts_join(body, '\n', line + ['\n'])
   old_lines = body.parts('\n')
