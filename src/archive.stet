@@ -98,7 +98,7 @@ pub fn Archive.record(edit self, date: Date, event: Event) {
   }
 
   claim if succeeds { before.adds_departures(passed_medium(event), self) }
-  claim identical(@policy, before.policy)
+  claim identical(@policy, before.policy) and @keeps_order_of(before)
   claim if succeeds and event is :discarded(targets) {
     before.adds_breaches(date, targets, @breaches)
   } else {
@@ -349,7 +349,7 @@ fn Archive.record_failure(edit self, target: Target) {
 // Marks these copies as damaged, and casts doubt on those that may share their damage.
 fn Archive.damage_copies(edit self, failed: [CopyId]) {
   spec before = old self
-  claim before.is_after_damaging(failed, self)
+  claim before.is_after_damaging(failed, self) and @has_titles_of(before)
 
   for done, id in failed {
     invariant before.is_after_damaging(failed[..done], self)

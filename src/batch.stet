@@ -11,13 +11,15 @@ pub type Batch {
   archive: Archive,                      // up to date, but for the passes that titles have missed
   passed: List<Text> = [],               // the medium of each pass
   last_passes: Map<Text, Pass> = Map(),  // by medium
-  passes_seen: Map<Text, Size> = Map(),  // how many there were when each title last caught up
+  // How many passes there were when each title last caught up. It goes by the title's position, as
+  // a second map of all the titles would slow down every event.
+  passes_seen: List<Size> = [],
 }
   claim every medium, pass in @last_passes { @passed.get(pass.at) == medium }
   claim every at, medium in @passed {
     @archive.media.has(medium) and @last_passes.get(medium) is some(pass) and pass.at >= at
   }
-  claim every _, seen in @passes_seen { seen <= @passed.size }
+  claim every seen in @passes_seen { seen <= @passed.size }
 
 pub fn Batch.new(take archive: Archive) -> Batch {
   claim result.stands_for(old archive)
@@ -161,11 +163,13 @@ fn Batch.catch_up(edit self, title: Str, skipped: Set<CopyId>) {
   claim before.has_same_passes(self) and before.has_caught_up(title, skipped, self)
   claim every other: Text { other == title or before.has_left_alone(other, self) }
 
-  seen = replace(edit @passes_seen.get_or_insert(title, 0), @passed.size)
+  position = @archive.titles.position(title) else return
+  @passes_seen.grow_to(position + 1, 0)
+  seen = replace(edit @passes_seen[position], @passed.size)
   if seen == @passed.size { return }
-  missed = @passes_since(seen, title)
+  missed = @passes_since(seen, title, @archive.titles.value_at(position).lineage.copies)
   if missed.is_empty() { return }
-  edit lineage = @archive.titles[title].lineage
+  edit lineage = @archive.titles.value_at(position).lineage
   for at in 0..lineage.copies.size {
     invariant lineage.copies.size == was.size and every other, replica in was {
       lineage.copies[other]
@@ -187,17 +191,15 @@ fn Batch.catch_up(edit self, title: Str, skipped: Set<CopyId>) {
 
 // When each of a title's media is next due, if it has passed since there were `seen` passes. A
 // title may be on every tape, or have missed years of checks, so this searches the shorter list.
-fn Batch.passes_since(self, seen: Size, title: Str) -> Map<Text, Date> {
-  proved require seen <= @passed.size
-  claim result.is_empty() or @archive.titles.has(title)
-  claim every replica in @archive.copies(title) {
+fn Batch.passes_since(self, seen: Size, title: Str, copies: [Replica]) -> Map<Text, Date> {
+  proved require seen <= @passed.size and copies == @archive.copies(title)
+  claim every replica in copies {
     if replica.fate is :held {
       result.get(replica.medium) == @due_since(seen, replica.medium)
     }
   }
 
   var found = Map<Text, Date>()
-  copies = (@archive.titles.get(title) else return found).lineage.copies
   if @passed.size - seen < copies.size {
     media = @passed[seen..]
     for done, medium in media {

@@ -172,7 +172,14 @@ pub spec fn Archive.class_after(self, event: Event, title: Str) -> Text? {
 }
 
 spec fn Archive.has_titles_of(self, other: Archive) -> Bool {
-  every name: Text { @titles.get(name)?.class == other.titles.get(name)?.class }
+  @keeps_order_of(other)
+    and every name: Text { @titles.get(name)?.class == other.titles.get(name)?.class }
+}
+
+pub spec fn Archive.keeps_order_of(self, other: Archive) -> Bool {
+  every name: Text {
+    if other.titles.has(name) { @titles.position(name) == other.titles.position(name) }
+  }
 }
 
 // Whether the same media are at the same sites, with the same intervals, and the same ones lost

@@ -11,13 +11,14 @@ spec fn Batch.due_since(self, seen: Int, medium: Str) -> Date? {
   if pass.at >= seen { pass.due } else { none }
 }
 
-spec fn Batch.missed(self, title: Str, medium: Str) -> Date? {
-  @due_since(@passes_seen.get(title) else 0, medium)
+spec fn Batch.seen(self, title: Str) -> Int {
+  position = @archive.titles.position(title) else return @passed.size
+  @passes_seen.get(position) else 0
 }
 
-spec fn Batch.is_caught_up(self, title: Str) -> Bool {
-  (@passes_seen.get(title) else 0) == @passed.size
-}
+spec fn Batch.missed(self, title: Str, medium: Str) -> Date? { @due_since(@seen(title), medium) }
+
+spec fn Batch.is_caught_up(self, title: Str) -> Bool { @seen(title) == @passed.size }
 
 // A title's copies, as they'll be once it has caught up.
 pub spec fn Batch.copies(self, title: Str) -> [Replica] {
@@ -107,14 +108,13 @@ spec fn Batch.has_caught_up(self, title: Str, skipped: Set<CopyId>, now: Batch) 
 }
 
 spec fn Batch.has_left_alone(self, title: Str, now: Batch) -> Bool {
-  now.archive.copies(title) == @archive.copies(title)
-    and now.passes_seen.get(title) == @passes_seen.get(title)
+  now.archive.copies(title) == @archive.copies(title) and now.seen(title) == @seen(title)
 }
 
 spec fn Batch.has_noted_pass(self, date: Date, medium: Str, now: Batch) -> Bool {
   identical(now.archive.titles, @archive.titles)
     and now.archive.breaches == @archive.breaches
-    and every title: Text {
+    and every title, _ in @archive.titles {
       every name: Text {
         now.missed(title, name)
           == if name == medium { @archive.due(medium, date) } else { @missed(title, name) }
@@ -194,7 +194,7 @@ proof fn follows_at_once(batch: Batch, date: Date, event: Event, now: Batch) {
 
   require batch.is_ready_for(event), passed_medium(event) is none, archive.accepts(date, event)
   require identical(now.last_passes, batch.last_passes), identical(now.passed, batch.passed)
-  require identical(now.passes_seen, batch.passes_seen)
+  require identical(now.passes_seen, batch.passes_seen), now.archive.keeps_order_of(archive)
   require every title: Text {
     archive.is_outcome(date, event, title, now.archive.copies(title))
   }
