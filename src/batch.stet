@@ -31,6 +31,7 @@ pub fn Batch.new(take archive: Archive) -> Batch {
 pub fn Batch.record(edit self, date: Date, event: Event) {
   spec before = old self
   claim succeeds == before.so_far().accepts(date, event)
+  claim if fails { before.means_the_same(self) }
   claim if succeeds { before.so_far().has_records_after(date, event, @so_far()) }
   claim every was: Archive {
     if before.stands_for(was) and was.today <= date {
@@ -76,6 +77,7 @@ fn Batch.record_at_once(edit self, date: Date, event: Event) {
   spec before = old self
   proved require passed_medium(event) is none and before.is_ready_for(event)
   claim succeeds == before.archive.accepts(date, event)
+  claim if fails { identical(self, before) }
   claim if succeeds { before.archive.has_records_after(date, event, @archive) }
   claim if succeeds { before.is_followed_by(date, event, self) }
 
@@ -87,6 +89,7 @@ fn Batch.record_pass(edit self, date: Date, medium: Str) {
   spec before = old self
   spec event = Event.passed(:all_on(medium))
   claim succeeds == before.archive.accepts(date, event)
+  claim if fails { identical(self, before) }
   claim if succeeds { before.archive.has_records_after(date, event, @archive) }
   claim if succeeds { before.has_noted_pass(date, medium, self) }
   claim if succeeds { before.is_followed_by(date, event, self) }
@@ -107,6 +110,7 @@ fn Batch.record_pass_except(edit self, date: Date, medium: Str, names: [CopyName
   spec event = Event.passed_except(medium, names)
   proved require before.is_ready_for(event)
   claim succeeds == before.archive.accepts(date, event)
+  claim if fails { identical(self, before) }
   claim if succeeds { before.archive.has_records_after(date, event, @archive) }
   claim if succeeds { before.is_followed_by(date, event, self) }
 
