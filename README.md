@@ -252,25 +252,29 @@ and they stop before anything is printed. These things are only tested too:
   the readings are then added to the log's text.
 - Reading the policy, ties and the count of unproven copies in the ranking, how much a ranked or
   refused title is said to lack, the rest of the printed text, and the exit codes.
-- That `discard` asks about the right copies on the right day, and notices a line added while it
-  decides. Also that two discards at once take turns, and what a crash or a failing disk leaves.
+- That `discard` asks about the right copies on the right day, notices a line added while it decides,
+  and goes on with a policy that changed while it waited. Also that two discards at once take turns,
+  and what a crash or a failing disk leaves.
 - That every command gives the number of a line that was cut short, at whatever byte.
+- How long the commands take.
 
 That the policy lists enough sites for its classes is checked at run time, as it's read.
 
 ## Time and memory
 
-A million titles with three copies each take about 2 seconds and 850 MB, even if they all came in
-through one disk. That's with few checks in the log. Each check of all those copies adds about 0.7
-seconds, so ten years of weekly checks take 6 minutes.
+A million titles with three copies each take 2 to 4 seconds and about 900 MB, even if they all came in
+through one disk. Ten years of weekly checks add almost nothing to that, whether the titles came at once
+or week by week, and even if each reading names bad files. 200,000 such titles take under a second.
+In the library, `Archive.record` visits every copy on a medium that passes, so give a long run of
+events to `event_log.replay` or an `archive.Batch`.
 
 Time grows with the square of the number of copies that one title has had: 1,000 titles that were
 each copied and discarded 520 times take 10 seconds. Migrating back and forth with no discard
 multiplies the copies, and 16 round trips of one title take 600 MB.
 
-On a million titles and 30,000 tapes, a third of them overdue, `mounts` takes about as long as
-`status`. If each title's tapes are picked at random, `status` takes 4 to 6 seconds, and `mounts` up to
-1.7 times that.
+On a million titles and 30,000 tapes, a third of them overdue, `mounts` takes about as long as `status`
+does on the day that it judges, even with 30 clips that are on every tape. If each title's tapes are
+picked at random, `status` takes 4 to 7 seconds, and `mounts` up to 1.7 times that.
 
 With a million titles on one tape, and a reading that names half of them as bad, `status` takes under
 4 seconds.
