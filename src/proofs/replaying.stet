@@ -118,6 +118,8 @@ proof fn added_line_is_read_last(start: Batch, log: [u8], line: [u8], longer: [u
   body = text[..text.size - 1]
   prove without_mark(longer) == body + ['\n'] + (line + ['\n'])
   parts_join(line, '\n', [])
+
+  // The longer log splits into the old lines, and then the new one.
   parts_join(body, '\n', line + ['\n'])
   old_lines = body.parts('\n')
   prove identical(after_lines(start, lines_of(log), today), after_lines(start, old_lines, today))
