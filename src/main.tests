@@ -7,27 +7,34 @@ const example_policy: [u8] = embed "../example/policy.json"
 const example_log: [u8] = embed "../example/log.txt"
 const files = "-p policy.json -l log.txt"
 
-// The machine has the example's files, and its date is 2027-01-08.
-fn with_tool(scene: fn()) {
-  scenarios.run(
-    main,
-    autostart: false,
-    files: [("policy.json", example_policy), ("log.txt", example_log)],
-    () => {
-      scenarios.move_clock(Date { year: 2027, month: 1, day: 8 }.start_of_day() + 12h - Clock.now())
-      scene()
-    },
-  )
+const one_copy_policy = `{"sites": ["london", "leeds"], "check_every_days": {"tape": 36500},`
+  + ` "classes": {"news": {"copies": 1}}}`
+
+const two_site_policy =
+  `{"sites": ["london", "leeds"], "check_every_days": {"disk": 30, "tape": 365},`
+    + ` "classes": {"news": {"copies": 2, "sites": 2}}}`
+
+const four_class_policy = `{"sites": ["london", "leeds", "vault"],`
+  + ` "check_every_days": {"disk": 90, "tape": 730},`
+  + ` "classes": {"master": {"copies": 3, "sites": 2, "required_sites": ["vault"]},`
+  + ` "news": {"copies": 2, "sites": 2}, "clip": {"copies": 1},`
+  + ` "deposit": {"copies": 1, "required_sites": ["vault"]}}}`
+
+// The machine has these two files, and its date is 2027-01-08.
+fn with_files(policy: [u8], log: [u8], scene: fn()) {
+  scenarios.run(main, autostart: false, files: [("policy.json", policy), ("log.txt", log)], () => {
+    scenarios.move_clock(Date { year: 2027, month: 1, day: 8 }.start_of_day() + 12h - Clock.now())
+    scene()
+  })
 }
+
+fn with_example(scene: fn()) { with_files(example_policy, example_log, scene) }
 
 fn tool(arguments: Str) -> CommandResult { run_command("{files} {arguments}") }
 
 fn error(message: Str) -> CommandResult {
   CommandResult { exit_code: 2, stderr: "archive-health: {message}\n" }
 }
-
-const one_copy_policy =
-  `{"sites": ["london"], "check_every_days": {"tape": 36500}, "classes": {"news": {"copies": 1}}}`
 
 // A log in which storm came in on the first of these tapes, and was migrated to each of the others.
 fn storm_on(tapes: [Str]) -> Text {
@@ -38,16 +45,19 @@ fn storm_on(tapes: [Str]) -> Text {
   log
 }
 
-// The machine has this log, and a policy that asks for one copy.
-fn with_log(log: [u8], scene: fn()) {
-  with_tool(() => {
-    write_file("policy.json", one_copy_policy)
-    write_file("log.txt", log)
-    scene()
-  })
-}
+const storm_and_derby = """
+  2020-01-01 title storm news
+  2020-01-01 title derby news
+  2020-01-01 medium A tape at london
+  2020-01-01 medium B tape at leeds
+  2020-01-01 ingested storm to A
+  2020-01-01 ingested derby to A
+  2020-01-02 migrated A to B
+
+  """
 
 const logged = CommandResult { stdout: "Allowed, and logged\n" }
+const not_logged = CommandResult { stdout: "Allowed, but not logged\n" }
 
 const storm_refused = CommandResult {
   exit_code: 1,
@@ -73,7 +83,7 @@ test "status ranks the endangered titles" with scenarios {
        3  moon-landing        1         2  2 copies, 1 site, required site vault
 
     """
-  with_tool(() => {
+  with_example(() => {
     expect tool("status") == CommandResult { exit_code: 1, stdout }
   })
 }
@@ -92,7 +102,7 @@ test "plan lists the work in the same order" with scenarios {
       check moon-landing@T1 at london
 
     """
-  with_tool(() => {
+  with_example(() => {
     expect tool("plan") == CommandResult { exit_code: 1, stdout }
   })
 }
@@ -107,7 +117,7 @@ test "show lists a title's copies" with scenarios {
     cup-final@N1:2  trusted   london  2029-09-01  cup-final@N1:1
 
     """
-  with_tool(() => {
+  with_example(() => {
     expect tool("show cup-final") == CommandResult { exit_code: 1, stdout }
   })
 }
@@ -123,36 +133,34 @@ test "show gives no site for a copy that is gone, and wants a suspect one checke
     coronation@N1  suspect   london  now        coronation@T1
 
     """
-  with_tool(() => {
-    write_file("log.txt", concat([example_log, "2027-01-01 lost T3\n"]))
+  with_files(example_policy, concat([example_log, "2027-01-01 lost T3\n"]), () => {
     expect tool("show coronation") == CommandResult { exit_code: 1, stdout }
   })
 }
 
 test "--on looks ahead to when trust will lapse" with scenarios {
-  with_tool(() => {
+  with_example(() => {
     expect tool("show great-storm --on 2028-10-11").exit_code == 0
     expect tool("show great-storm --on 2028-10-12").exit_code == 1
   })
 }
 
 test "a breach is reported, and so is a title with nothing left to copy" with scenarios {
-  with_tool(() => {
-    write_file("log.txt", concat([
-      example_log,
-      "2027-01-01 discarded coronation@T3 coronation@N1\n",
-    ]))
-    expect tool("status").stdout
-      .ends_with("\nDiscards that left a title short:\n  2027-01-01 coronation\n")
-    expect tool("plan").stdout.starts_with(
-      "coronation\n  copy an outside source (no usable copy is left) to a medium at vault\n"
-    )
-  })
+  with_files(
+    example_policy,
+    concat([example_log, "2027-01-01 discarded coronation@T3 coronation@N1\n"]),
+    () => {
+      expect tool("status").stdout
+        .ends_with("\nDiscards that left a title short:\n  2027-01-01 coronation\n")
+      expect tool("plan").stdout.starts_with(
+        "coronation\n  copy an outside source (no usable copy is left) to a medium at vault\n"
+      )
+    },
+  )
 }
 
 test "an empty archive is healthy" with scenarios {
-  with_tool(() => {
-    write_file("log.txt", "")
+  with_files(example_policy, "", () => {
     expect tool("status") == CommandResult { stdout: "Endangered on 2027-01-08: 0 of 0 titles\n" }
     expect tool("plan")
       == CommandResult { stdout: "No checks or copies are needed on 2027-01-08\n" }
@@ -160,7 +168,7 @@ test "an empty archive is healthy" with scenarios {
 }
 
 test "bad input exits with 2" with scenarios {
-  with_tool(() => {
+  with_example(() => {
     expect tool("show mars") == error("there is no title called mars")
     expect tool("status --on 2020-01-01")
       == error("line 15: 2020-02-10 is in the future, as of 2020-01-01")
@@ -171,8 +179,8 @@ test "bad input exits with 2" with scenarios {
 }
 
 test "a policy is refused if a log couldn't name one of its sites" with scenarios {
-  with_tool(() => {
-    write_file("policy.json", example_policy.utf8_lossy().replace(`"leeds"`, `"leeds", "New York"`))
+  policy = example_policy.utf8_lossy().replace(`"leeds"`, `"leeds", "New York"`)
+  with_files(policy, example_log, () => {
     expect tool(each("plan", "discard great-storm@T1"))
       == error(`policy: a log can't name "New York": use one word that doesn't begin with #`)
   })
@@ -181,13 +189,13 @@ test "a policy is refused if a log couldn't name one of its sites" with scenario
 test "a policy is accepted just if a log can use each of its names" with scenarios {
   role = each("SITE", "KIND", "CLASS")
   names = ["x", "été", "bay#2", "a@b:c", "a\u{a0}b", "", "#2", "a b", " a", "a\t", "a #b", "a\nb"]
-  rules =
+  policy =
     `{"sites": ["SITE"], "check_every_days": {"KIND": 9}, "classes": {"CLASS": {"copies": 1}}}`
   log = "2027-01-08 medium A KIND at SITE\n2027-01-08 title t CLASS\n2027-01-08 ingested t to A\n"
-  with_tool(() => {
+  with_example(() => {
     var accepted = List<Text>()
     for name in names {
-      write_file("policy.json", rules.replace("\"{role}\"", json.encode(name)))
+      write_file("policy.json", policy.replace("\"{role}\"", json.encode(name)))
       write_file("log.txt", "")
       if tool("status").exit_code == 2 { continue }
       accepted.push(name)
@@ -207,7 +215,7 @@ test "a refused discard says why, and leaves the log alone" with scenarios {
       moon-landing would lack 2 copies, 1 site, required site vault
 
     """
-  with_tool(() => {
+  with_example(() => {
     expect tool("discard T1") == CommandResult { exit_code: 1, stdout }
     expect tool("discard T1 --dry-run") == CommandResult { exit_code: 1, stdout }
     expect read_file("log.txt") == example_log.utf8_lossy()
@@ -215,14 +223,16 @@ test "a refused discard says why, and leaves the log alone" with scenarios {
 }
 
 test "a new copy on a failed tape doesn't let the last good one go" with scenarios {
-  with_log(storm_on(["A", "B"]) + "2020-02-01 failed B\n2020-02-02 migrated A to B\n", () => {
-    expect tool("discard A") == storm_refused
-  })
+  with_files(
+    one_copy_policy,
+    storm_on(["A", "B"]) + "2020-02-01 failed B\n2020-02-02 migrated A to B\n",
+    () => { expect tool("discard A") == storm_refused },
+  )
 }
 
 // What `show` says of storm, if these lines follow its migration from A to B.
 fn expect_shown(lines: Str, stdout: Str) {
-  with_log(storm_on(["A", "B"]) + lines, () => {
+  with_files(one_copy_policy, storm_on(["A", "B"]) + lines, () => {
     expect tool("show storm --on 2100-01-01") == CommandResult { stdout }
   })
 }
@@ -297,30 +307,28 @@ test "one copy's failure says nothing about later copies on its tape" with scena
 
 test "an allowed discard is logged on a line of its own, unless it's a dry run" with scenarios {
   log = example_log.utf8_lossy()
-  with_tool(() => {
-    expect tool("discard -n great-storm@T1")
-      == CommandResult { stdout: "Allowed, but not logged\n" }
-    expect tool("discard great-storm@T1") == CommandResult { stdout: "Allowed, and logged\n" }
+  with_example(() => {
+    expect tool("discard -n great-storm@T1") == not_logged
+    expect tool("discard great-storm@T1") == logged
     expect read_file("log.txt") == "{log}2027-01-08 discarded great-storm@T1\n"
     expect tool("discard great-storm@T1") == error("great-storm@T1 has been lost or discarded")
   })
 }
 
 test "a discard doesn't create a missing log" with scenarios {
-  with_tool(() => {
+  with_example(() => {
     expect run_command("-p policy.json -l x discard T1") == error(`"x": no such file or folder`)
     expect read_file("x") is none
   })
 }
 
-test "a discard doesn't rewrite a log that isn't UTF-8" with scenarios {
+test "a log that isn't UTF-8 is rejected, and left as it is" with scenarios {
   var log = concat([example_log, "# caf"])
   log.push(0xe9)
   not_utf8 = error(`"log.txt": it isn't UTF-8 text`)
   (rest, answer) = each(("\n", not_utf8), ("\n# more", not_utf8), (" noir", cut_short(27)))
   log.extend(rest)
-  with_tool(() => {
-    write_file("log.txt", log)
+  with_files(example_policy, log, () => {
     expect tool("discard great-storm@T1") == answer
     expect scenarios.read_file_bytes("log.txt") == log
   })
@@ -329,7 +337,7 @@ test "a discard doesn't rewrite a log that isn't UTF-8" with scenarios {
 test "a discard of T12 that was cut short isn't taken for one of T1" with scenarios {
   log = storm_on(["T1", "T12"]) + "2020-03-01 discarded T1"
   command = each("discard T12", "discard -n T12", "status --on 2100-01-01", "plan", "show storm")
-  with_log(log, () => {
+  with_files(one_copy_policy, log, () => {
     expect tool(command) == cut_short(6)
     expect read_file("log.txt") == log
   })
@@ -340,7 +348,7 @@ test "a log that ends at any byte inside a discard's line is rejected, and left 
   before = storm_on(["A", "T1", "T12", "T1é", "T1€"])
   targets = each("T12", "T1é T1€", "storm@T12:1 T1", "T12 # déjà")
   line = "2020-03-01 discarded {targets}{each("\n", "\r\n")}"
-  with_log(before + line, () => {
+  with_files(one_copy_policy, before + line, () => {
     expect tool("status").exit_code == 0
     for size in 1..line.size {
       log = concat([before, line.bytes[..size]])
@@ -353,8 +361,7 @@ test "a log that ends at any byte inside a discard's line is rejected, and left 
 }
 
 test "two discards at once can't both take the one spare copy" with scenarios {
-  with_tool(() => {
-    write_file("log.txt", concat([example_log, "2027-01-01 passed great-storm@T1\n"]))
+  with_files(example_policy, concat([example_log, "2027-01-01 passed great-storm@T1\n"]), () => {
     expect tool("discard -n great-storm@T1").exit_code == 0
     expect tool("discard -n great-storm@N1").exit_code == 0
     expect tool("discard -n great-storm@T1 great-storm@N1").exit_code == 1
@@ -368,11 +375,11 @@ fn saved_log() -> Text { read_file("log.txt") else panic("there's a log") }
 // one. Returns each run's answer, and the log that it left.
 fn outcomes_of_race(command: Str, other: concurrent fn()) -> List<(CommandResult, Text?)> {
   log = saved_log()
-  rules = read_file("policy.json") else panic("there's a policy")
+  policy = read_file("policy.json") else panic("there's a policy")
   var outcomes = List<(CommandResult, Text?)>()
   loop {
     write_file("log.txt", log)
-    write_file("policy.json", rules)
+    write_file("policy.json", policy)
     (answer, acted) =
       sim.pause_at_file_operation(outcomes.size + 1, 1m, () => tool(command), _ => other())
     if acted is none { break }
@@ -389,7 +396,7 @@ test "whenever another program adds a line, it's kept, and the answer says what 
     with scenarios {
   log = storm_on(["A", "B"])
   (theirs, ours) = ("2027-01-08 failed B\n", "2027-01-08 discarded A\n")
-  with_log(log, () => {
+  with_files(one_copy_policy, log, () => {
     var outcomes = outcomes_of_race("discard A", () => add_to_log(theirs))
 
     // Their line goes unweighed only if it comes just before the write itself.
@@ -406,13 +413,12 @@ test "whenever another program adds a line, it's kept, and the answer says what 
 
 test "neither a refusal nor a dry run's answer stands if the log grew meanwhile" with scenarios {
   log = storm_on(["A", "B", "C"]) + "2020-02-01 failed C\n"
-  allowed = CommandResult { stdout: "Allowed, but not logged\n" }
   (command, theirs, answer) = each(
     ("discard -n A", "2027-01-08 failed B\n", storm_refused),
-    ("discard -n A B", "2027-01-08 passed storm@C\n", allowed),
+    ("discard -n A B", "2027-01-08 passed storm@C\n", not_logged),
     ("discard A B", "# a note\n", storm_refused),
   )
-  with_log(log, () => {
+  with_files(one_copy_policy, log, () => {
     var outcomes = outcomes_of_race(command, () => add_to_log(theirs))
     outcomes.dedup()
     expect outcomes == [(answer, log + theirs), (log_changed, log + theirs)]
@@ -432,15 +438,14 @@ test "whenever the policy changes, a discard goes by the new one or gives up, un
   )
   (command, allowed) = each(
     ("discard A", (logged, "{log}2027-01-08 discarded A\n")),
-    ("discard -n A", (CommandResult { stdout: "Allowed, but not logged\n" }, log)),
+    ("discard -n A", (not_logged, log)),
   )
-  (old_rules, new_rules, by_old, by_new) = each(
+  (old_policy, new_policy, by_old, by_new) = each(
     (one_copy_policy, two_copy_policy, allowed, refused),
     (two_copy_policy, one_copy_policy, refused, allowed),
   )
-  with_log(log, () => {
-    write_file("policy.json", old_rules)
-    var outcomes = outcomes_of_race(command, () => write_file("policy.json", new_rules))
+  with_files(old_policy, log, () => {
+    var outcomes = outcomes_of_race(command, () => write_file("policy.json", new_policy))
       .map(((answer, left)) => (answer, left else panic("there's a log")))
     outcomes.dedup()
     expect outcomes == [by_new, (policy_changed, log), by_old]
@@ -448,7 +453,7 @@ test "whenever the policy changes, a discard goes by the new one or gives up, un
 }
 
 test "a discard can't follow a line that has no end" with scenarios {
-  with_log(storm_on(["A", "B"]).trim_end(), () => {
+  with_files(one_copy_policy, storm_on(["A", "B"]).trim_end(), () => {
     expect tool("discard A") == cut_short(5)
     expect tool("show storm --on 2100-01-01") == cut_short(5)
   })
@@ -456,7 +461,7 @@ test "a discard can't follow a line that has no end" with scenarios {
 
 test "a discard that can't be synced isn't reported as logged, and removes nothing" with scenarios {
   log = storm_on(["A", "B"])
-  with_log(log, () => {
+  with_files(one_copy_policy, log, () => {
     scenarios.main_host().edit_disk(disk => { disk.failing_syncs = 1 })
     answer = tool("discard A")
     expect answer.exit_code == 2 and answer.stdout == ""
@@ -469,7 +474,7 @@ test "whatever fails, the old lines stay, a logged discard lasts, and part of on
     with scenarios {
   before = storm_on(["T1", "T12"])
   after = "{before}2027-01-08 discarded T12\n"
-  with_log(before, () => {
+  with_files(one_copy_policy, before, () => {
     answer = simulate(() => tool("discard T12"))
     scenarios.power_loss()
     log = scenarios.read_file_bytes("log.txt") else panic("there's a log")
@@ -485,20 +490,6 @@ test "whatever fails, the old lines stay, a logged discard lasts, and part of on
     expect tool("discard T12") == logged
     scenarios.power_loss()
     expect saved_log() == after
-  })
-}
-
-const four_class_policy = `{"sites": ["london", "leeds", "vault"],`
-  + ` "check_every_days": {"disk": 90, "tape": 730},`
-  + ` "classes": {"master": {"copies": 3, "sites": 2, "required_sites": ["vault"]},`
-  + ` "news": {"copies": 2, "sites": 2}, "clip": {"copies": 1},`
-  + ` "deposit": {"copies": 1, "required_sites": ["vault"]}}}`
-
-fn with_four_classes(log: Str, scene: fn()) {
-  with_log(log, () => {
-    write_file("policy.json", four_class_policy)
-    scene()
-    expect saved_log() == log
   })
 }
 
@@ -549,10 +540,11 @@ test "mounts lists the best medium first, from all of them or from one site's" w
     Titles short on 2027-01-08: 5 without these readings, 4 with them
 
     """
-  with_four_classes(log, () => {
+  with_files(four_class_policy, log, () => {
     expect tool("mounts --on 2027-01-08") == CommandResult { exit_code: 1, stdout }
     expect tool("mounts --on 2027-01-08 --site vault --limit 1")
       == CommandResult { exit_code: 1, stdout: at_vault }
+    expect saved_log() == log
   })
 }
 
@@ -597,8 +589,9 @@ test "mounts clears a failed tape's suspect copy, and lists what it can't mend" 
       m would lack 1 copy, 1 site, required site vault
 
     """
-  with_four_classes(log, () => {
+  with_files(four_class_policy, log, () => {
     expect tool("mounts --on 2027-01-08") == CommandResult { exit_code: 1, stdout }
+    expect saved_log() == log
   })
 }
 
@@ -624,8 +617,10 @@ test "mounts has no table if there's nothing to read" with scenarios {
     Titles short on 2027-01-08: 0 without these readings, 0 with them
 
     """
-  with_four_classes(due_in_april + "2026-12-02 passed U\n", () => {
+  log = due_in_april + "2026-12-02 passed U\n"
+  with_files(four_class_policy, log, () => {
     expect tool("mounts --on 2027-01-08") == CommandResult { stdout }
+    expect saved_log() == log
   })
 }
 
@@ -653,11 +648,12 @@ test "mounts --through counts a copy or a reading up to the day that it's due" w
       a would lack 1 copy, 1 site
 
     """
-  with_four_classes(due_in_april, () => {
+  with_files(four_class_policy, due_in_april, () => {
     expect tool("mounts --on 2027-01-08 --through 2027-04-08")
       == CommandResult { exit_code: 1, stdout: on_the_day }
     expect tool("mounts --on 2027-01-08 --through 2027-04-09")
       == CommandResult { exit_code: 1, stdout: a_day_later }
+    expect saved_log() == due_in_april
   })
 }
 
@@ -690,10 +686,11 @@ test "mounts --free lists the readings that let a tape go" with scenarios {
     Titles short on 2027-01-08: 2 without these readings, 0 with them
 
     """
-  with_four_classes(log, () => {
+  with_files(four_class_policy, log, () => {
     expect tool("mounts --on 2027-01-08 --free OLD") == CommandResult { exit_code: 1, stdout }
     expect tool("mounts --on 2027-01-08 --through 2027-01-07")
       == error("2027-01-07 is before the report's day, 2027-01-08")
+    expect saved_log() == log
   })
 }
 
@@ -712,14 +709,14 @@ test "mounts goes by today, and its options combine" with scenarios {
       moon-landing would lack 1 copy
 
     """
-  with_tool(() => {
+  with_example(() => {
     expect tool("mounts --free T1 --through 2027-04-01 --site london --limit 5")
       == CommandResult { exit_code: 1, stdout }
   })
 }
 
 test "mounts exits with 2 for a bad option or a bad file" with scenarios {
-  with_tool(() => {
+  with_example(() => {
     expect tool("mounts --through 2027-01-07")
       == error("2027-01-07 is before the report's day, 2027-01-08")
     expect tool("mounts --site mars") == error("there is no site called mars")
@@ -733,28 +730,18 @@ test "mounts exits with 2 for a bad option or a bad file" with scenarios {
   })
 }
 
-const two_site_policy = `{"sites": ["london", "leeds"], "check_every_days": {"tape": 365},`
-  + ` "classes": {"news": {"copies": 2, "sites": 2}}}`
+const three_titles_on_two_tapes = """
+  2020-01-01 title storm news
+  2020-01-01 title derby news
+  2020-01-01 title gala news
+  2020-01-01 medium A tape at london
+  2020-01-01 medium B tape at leeds
+  2020-01-01 ingested storm to A
+  2020-01-01 ingested derby to A
+  2020-01-01 ingested gala to A
+  2020-01-02 migrated A to B
 
-// The machine has a log in which three titles were migrated from A to B, and then these lines.
-fn with_two_tapes(lines: Str, scene: fn()) {
-  opening = """
-    2020-01-01 title storm news
-    2020-01-01 title derby news
-    2020-01-01 title gala news
-    2020-01-01 medium A tape at london
-    2020-01-01 medium B tape at leeds
-    2020-01-01 ingested storm to A
-    2020-01-01 ingested derby to A
-    2020-01-01 ingested gala to A
-    2020-01-02 migrated A to B
-
-    """
-  with_log(opening + lines, () => {
-    write_file("policy.json", two_site_policy)
-    scene()
-  })
-}
+  """
 
 test "status counts no copy that a reading excepts" with scenarios {
   lines = """
@@ -770,7 +757,7 @@ test "status counts no copy that a reading excepts" with scenarios {
        2  storm        1         0  1 copy, 1 site
 
     """
-  with_two_tapes(lines, () => {
+  with_files(two_site_policy, three_titles_on_two_tapes + lines, () => {
     expect tool("status --on 2022-07-01") == CommandResult { exit_code: 1, stdout }
   })
 }
@@ -794,7 +781,7 @@ test "a reading excepts one of a title's copies on a tape by its number" with sc
     storm@B:3  damaged   leeds   -           storm@A
 
     """
-  with_two_tapes(lines, () => {
+  with_files(two_site_policy, three_titles_on_two_tapes + lines, () => {
     expect tool("show storm --on 2022-07-01") == CommandResult { stdout }
   })
 }
@@ -818,7 +805,7 @@ test "a tape is no longer failed after a reading with bad files" with scenarios 
     storm@B:3  trusted   leeds   2023-05-01  storm@A
 
     """
-  with_two_tapes(lines, () => {
+  with_files(two_site_policy, three_titles_on_two_tapes + lines, () => {
     expect tool("show storm --on 2022-07-01") == CommandResult { stdout }
   })
 }
@@ -842,15 +829,15 @@ test "mounts doesn't count on reading to mend an excepted copy" with scenarios {
       storm would lack 1 copy, 1 site
 
     """
-  with_two_tapes(lines, () => {
+  with_files(two_site_policy, three_titles_on_two_tapes + lines, () => {
     expect tool("mounts --on 2022-07-01") == CommandResult { exit_code: 1, stdout }
   })
 }
 
 test "a discard can't rely on an excepted copy" with scenarios {
   stdout = "Refused: 1 title would fall short\n  gala would lack 1 copy, 1 site\n"
-  with_two_tapes("2022-06-01 passed B except gala@B\n", () => {
-    write_file("policy.json", one_copy_at_two_sites)
+  log = three_titles_on_two_tapes + "2022-06-01 passed B except gala@B\n"
+  with_files(one_copy_policy, log, () => {
     expect tool("discard A") == CommandResult { exit_code: 1, stdout }
   })
 }
@@ -862,28 +849,15 @@ test "a reading has to except some of the tape's own copies, and not all" with s
     (gone, "storm@B derby@B", "line 11: that is every copy on B: write failed B"),
     (gone, "gala@B", "line 11: gala@B has been lost or discarded"),
   )
-  with_two_tapes("{earlier}2022-06-01 passed B except {copies}\n", () => {
+  lines = "{earlier}2022-06-01 passed B except {copies}\n"
+  with_files(two_site_policy, three_titles_on_two_tapes + lines, () => {
     expect tool("status --on 2022-07-01") == error(message)
   })
 }
 
-const one_copy_at_two_sites = one_copy_policy.replace(`"london"`, `"london", "leeds"`)
-
-const storm_and_derby = """
-  2020-01-01 title storm news
-  2020-01-01 title derby news
-  2020-01-01 medium A tape at london
-  2020-01-01 medium B tape at leeds
-  2020-01-01 ingested storm to A
-  2020-01-01 ingested derby to A
-  2020-01-02 migrated A to B
-
-  """
-
 test "half of a job's line doesn't let the only undamaged copy go" with scenarios {
   log = storm_and_derby + "2022-06-01 passed A"
-  with_log(log, () => {
-    write_file("policy.json", one_copy_at_two_sites)
+  with_files(one_copy_policy, log, () => {
     expect tool("discard storm@B") == cut_short(8)
     expect tool("status --on 2022-07-01") == cut_short(8)
     expect saved_log() == log
@@ -901,8 +875,7 @@ test "a last comment needs its line end, since it would swallow the next line" w
     storm@B  trusted    leeds  2119-12-08  storm@A
 
     """
-  with_log(storm_and_derby + "\n# checked by hand", () => {
-    write_file("policy.json", one_copy_at_two_sites)
+  with_files(one_copy_policy, storm_and_derby + "\n# checked by hand", () => {
     expect tool("mounts --on 2022-07-01") == cut_short(9)
     write_file("log.txt", "{storm_and_derby}# checked by hand\n".replace("\n", "\r\n"))
     expect tool("discard A") == logged
@@ -931,7 +904,7 @@ test "a log that stops at any byte inside any line is rejected by every command,
     """
   whole = lines.replace("\n", each("\n", "\r\n"))
   command = each("status", "plan", "mounts", "show é€", "discard T1", "discard -n T1")
-  with_log(whole, () => {
+  with_files(one_copy_policy, whole, () => {
     expect tool(command).stderr == ""
     for size in 0..whole.size {
       log = whole.bytes[..size]
@@ -948,8 +921,6 @@ test "a log that stops at any byte inside any line is rejected by every command,
 
 test "a routine check reaches just the copies that were undamaged and on the disk by then"
     with scenarios {
-  rules = `{"sites": ["london", "leeds"], "check_every_days": {"disk": 30, "tape": 365},`
-    + ` "classes": {"news": {"copies": 2, "sites": 2}}}`
   log = """
     2020-01-01 title storm news
     2020-01-01 medium A disk at london
@@ -979,8 +950,7 @@ test "a routine check reaches just the copies that were undamaged and on the dis
     storm@A:3  trusted   london  2020-03-07  -
 
     """
-  with_log(log, () => {
-    write_file("policy.json", rules)
+  with_files(two_site_policy, log, () => {
     expect tool("show storm --on 2020-02-07") == CommandResult { stdout }
   })
 }
@@ -993,8 +963,8 @@ test "a plan's count of media has no comma" with scenarios {
       copy storm@A to 1200 more media, at any site
 
     """
-  with_log(storm_and_derby, () => {
-    write_file("policy.json", two_site_policy.replace(`"copies": 2, "sites": 2`, `"copies": 1202`))
+  policy = two_site_policy.replace(`"copies": 2, "sites": 2`, `"copies": 1202`)
+  with_files(policy, storm_and_derby, () => {
     expect tool("plan --on 2020-02-01") == CommandResult { exit_code: 1, stdout }
   })
 }
@@ -1006,7 +976,7 @@ test "every command gives its counts in plain digits, however large they are" wi
   }
 
   sites = json.encode(List.filled_by(1002, n => "s{n}"))
-  rules = `{"sites": SITES, "check_every_days": {"tape": 30},`.replace("SITES", sites)
+  policy = `{"sites": SITES, "check_every_days": {"tape": 30},`.replace("SITES", sites)
     + ` "classes": {"news": {"copies": 1000002, "sites": LEAST}}}`
   (command, least, counts) = each(
     ("status", 1002, "1000 of 1000 titles"),
@@ -1015,8 +985,7 @@ test "every command gives its counts in plain digits, however large they are" wi
     ("show v0", 1002, "lacks 1000002 copies, 1002 sites"),
     ("discard A", 1002, "Refused: 1000 titles"),
   )
-  with_log(log, () => {
-    write_file("policy.json", rules.replace("LEAST", "{least}"))
+  with_files(policy.replace("LEAST", "{least}"), log, () => {
     stdout = tool(command).stdout
     expect stdout.count(",") == stdout.count(", ")
     expect stdout.contains(counts)
