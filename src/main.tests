@@ -20,6 +20,9 @@ const four_class_policy = `{"sites": ["london", "leeds", "vault"],`
   + ` "news": {"copies": 2, "sites": 2}, "clip": {"copies": 1},`
   + ` "deposit": {"copies": 1, "required_sites": ["vault"]}}}`
 
+const yearly_tape_policy = four_class_policy.replace(`"tape": 730`, `"tape": 365`)
+const lasting_tape_policy = four_class_policy.replace(`"tape": 730`, `"tape": 36500`)
+
 // The machine has these two files, and its date is 2027-01-08.
 fn with_files(policy: [u8], log: [u8], scene: fn()) {
   scenarios.run(main, autostart: false, files: [("policy.json", policy), ("log.txt", log)], () => {
@@ -53,6 +56,17 @@ const storm_and_derby = """
   2020-01-01 ingested storm to A
   2020-01-01 ingested derby to A
   2020-01-02 migrated A to B
+
+  """
+
+const storm_at_three_sites = """
+  2020-01-01 title storm news
+  2020-01-01 medium A tape at london
+  2020-01-01 medium B tape at leeds
+  2020-01-01 medium V tape at vault
+  2020-01-01 ingested storm to A
+  2020-01-01 migrated A to B
+  2020-01-01 migrated A to V
 
   """
 
@@ -989,5 +1003,158 @@ test "every command gives its counts in plain digits, however large they are" wi
     stdout = tool(command).stdout
     expect stdout.count(",") == stdout.count(", ")
     expect stdout.contains(counts)
+  })
+}
+
+test "status breaks ties by the gap and then by name, and counts no lost or repeated copy"
+    with scenarios {
+  log = """
+    2022-01-01 title zoo master
+    2022-01-01 title storm news
+    2022-01-01 title derby news
+    2022-01-01 title gala news
+    2022-01-01 title quiz news
+    2022-01-01 medium A tape at london
+    2022-01-01 medium B tape at leeds
+    2022-01-01 medium V tape at vault
+    2022-01-01 medium D disk at leeds
+    2022-01-01 ingested zoo to A
+    2022-01-01 ingested storm to A
+    2022-01-01 ingested derby to A
+    2022-01-01 ingested gala to A
+    2022-01-01 copied derby@A to D
+    2022-01-01 copied storm@A to A
+    2022-01-01 copied gala@A to B
+    2022-02-01 moved B to london
+    2022-02-01 lost B
+
+    """
+  stdout = """
+    Endangered on 2022-07-01: 5 of 5 titles
+
+    rank  title  trusted  unproven  lacks
+       1  quiz         0         0  2 copies, 2 sites
+       2  zoo          1         0  2 copies, 1 site, required site vault
+       3  gala         1         0  1 copy, 1 site
+       4  storm        1         0  1 copy, 1 site
+       5  derby        1         1  1 copy, 1 site
+
+    """
+  with_files(yearly_tape_policy, log, () => {
+    expect tool("status --on 2022-07-01") == CommandResult { exit_code: 1, stdout }
+  })
+}
+
+test "a breach is still listed once its title is mended, and doesn't affect the exit code"
+    with scenarios {
+  log = """
+    2022-01-01 title gala news
+    2022-01-01 medium A tape at london
+    2022-01-01 medium B tape at leeds
+    2022-01-01 medium V tape at vault
+    2022-01-01 ingested gala to A
+    2022-01-01 migrated A to B
+    2022-02-01 discarded B
+    2022-02-02 migrated A to V
+
+    """
+  stdout = """
+    Endangered on 2022-07-01: 0 of 1 title
+
+    Discards that left a title short:
+      2022-02-01 gala
+
+    """
+  with_files(yearly_tape_policy, log, () => {
+    expect tool("status --on 2022-07-01") == CommandResult { stdout }
+  })
+}
+
+test "plan copies from a lapsed copy before a suspect one, and from outside if it has neither"
+    with scenarios {
+  log = """
+    2022-01-01 title zoo master
+    2022-01-01 title quiz news
+    2022-01-01 medium A tape at london
+    2022-01-01 medium B tape at leeds
+    2022-01-01 medium V tape at vault
+    2022-01-01 medium D disk at london
+    2022-01-01 ingested zoo to A
+    2022-01-01 ingested quiz to A
+    2022-01-01 copied zoo@A to B
+    2022-01-01 ingested zoo to D
+    2022-02-01 failed A
+
+    """
+  stdout = """
+    quiz
+      copy an outside source (no usable copy is left) to a medium at london
+      copy an outside source (no usable copy is left) to a medium at leeds
+    zoo
+      check zoo@D at london
+      check zoo@B at leeds
+      copy zoo@D to a medium at vault
+
+    """
+  with_files(yearly_tape_policy, log, () => {
+    expect tool("plan --on 2022-07-01") == CommandResult { exit_code: 1, stdout }
+  })
+}
+
+test "a lost tape's failure casts doubt through a discarded copy, back to the tape's last pass"
+    with scenarios {
+  log = """
+    2022-01-01 title storm news
+    2022-01-01 medium A tape at london
+    2022-01-01 medium B tape at leeds
+    2022-01-01 medium V tape at vault
+    2022-01-01 medium D disk at leeds
+    2022-01-01 ingested storm to A
+    2022-01-01 migrated A to D
+    2022-01-02 passed A
+    2022-01-02 migrated A to B
+    2022-01-02 migrated B to V
+    2022-01-02 discarded B
+    2022-02-01 moved D to london
+    2022-02-01 lost A
+    2022-02-01 failed A
+
+    """
+  stdout = """
+    storm (news) lacks 2 copies, 2 sites
+
+    copy     standing   site    check due   made from
+    storm@A  lost       -       -           -
+    storm@D  lapsed     london  2022-04-01  storm@A
+    storm@B  discarded  -       -           storm@A
+    storm@V  suspect    vault   now         storm@B
+
+    """
+  with_files(yearly_tape_policy, log, () => {
+    expect tool("show storm --on 2022-07-01") == CommandResult { exit_code: 1, stdout }
+  })
+}
+
+test "copies that are named together are judged together" with scenarios {
+  with_files(lasting_tape_policy, storm_at_three_sites, () => {
+    expect tool("discard --dry-run A") == not_logged
+    expect saved_log() == storm_at_three_sites
+    expect tool("discard A storm@B") == storm_refused
+    expect saved_log() == storm_at_three_sites
+  })
+}
+
+test "a policy with a misspelled rule is refused" with scenarios {
+  with_files(lasting_tape_policy.replace(`"sites": 2`, `"site": 2`), storm_at_three_sites, () => {
+    expect tool("status --on 2022-07-01")
+      == error(`policy: "classes.*": line 1: site isn't allowed here. Did you mean sites?`)
+  })
+}
+
+test "a result that comes late rejects the log" with scenarios {
+  log = storm_at_three_sites + "2021-06-02 passed A\n2021-06-01 failed B\n"
+  with_files(lasting_tape_policy, log, () => {
+    expect tool("plan --on 2022-07-01")
+      == error("line 9: 2021-06-01 is before 2021-06-02, which the log has already reached")
   })
 }
