@@ -82,10 +82,6 @@ pub const storm_refused = CommandResult {
   stdout: "Refused: 1 title would fall short\n  storm would lack 1 copy, 1 site\n",
 }
 
-pub fn cut_short(line: Int) -> CommandResult {
-  error("line {line}: this line has no line end, so it may have been cut short")
-}
-
 test "bad input exits with 2" with scenarios {
   with_example(() => {
     expect tool("show mars") == error("there is no title called mars")

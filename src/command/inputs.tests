@@ -47,6 +47,10 @@ test "a result that comes late rejects the log" with scenarios {
   })
 }
 
+fn cut_short(line: Int) -> CommandResult {
+  error("line {line}: this line has no line end, so it may have been cut short")
+}
+
 test "a log that isn't UTF-8 is rejected, and left as it is" with scenarios {
   var log = concat([example_log, "# caf"])
   log.push(0xe9)
@@ -59,6 +63,7 @@ test "a log that isn't UTF-8 is rejected, and left as it is" with scenarios {
   })
 }
 
+// Many of these lines would read as another event if they were cut, as T12 would be taken for T1.
 test "a log that stops at any byte inside any line is rejected by every command, and left as it is"
     with scenarios {
   lines = """
@@ -75,13 +80,23 @@ test "a log that stops at any byte inside any line is rejected by every command,
     2020-01-02 moved T1 to london
     2020-01-02 failed T12
     2020-01-02 discarded é€@T12:1 T12
-    2020-01-02 lost T12
+    2020-01-03 passed T1
+    2020-01-03 medium T1é tape at london
+    2020-01-03 medium T1€ tape at london
+    2020-01-03 migrated T1 to T1é
+    2020-01-03 migrated T1 to T1€
+    2020-01-03 discarded T1é T1€
+    2020-01-04 migrated T1 to T12
+    2020-01-04 discarded T12
+    2020-01-05 migrated T1 to T12
+    2020-01-05 discarded T12 # déjà
+    2020-01-06 lost T12
 
     """
   whole = lines.replace("\n", each("\n", "\r\n"))
   command = each("status", "plan", "mounts", "show é€", "discard T1", "discard -n T1")
   with_files(one_copy_policy, whole, () => {
-    expect tool(command).stderr == ""
+    expect tool("status").exit_code == 0 and tool(command).stderr == ""
     for size in 0..whole.size {
       log = whole.bytes[..size]
       write_file("log.txt", log)
@@ -95,51 +110,39 @@ test "a log that stops at any byte inside any line is rejected by every command,
   })
 }
 
-test "a log that ends at any byte inside a discard's line is rejected, and left as it is"
+test "a last line with no end is rejected, even if it reads as a whole event or is a comment"
     with scenarios {
-  before = storm_on(["A", "T1", "T12", "T1é", "T1€"])
-  targets = each("T12", "T1é T1€", "storm@T12:1 T1", "T12 # déjà")
-  line = "2020-03-01 discarded {targets}{each("\n", "\r\n")}"
-  with_files(one_copy_policy, before + line, () => {
-    expect tool("status").exit_code == 0
-    for size in 1..line.size {
-      log = concat([before, line.bytes[..size]])
-      write_file("log.txt", log)
-      for command in ["status", "discard A"] { expect tool(command) == cut_short(12) }
-
-      expect scenarios.read_file_bytes("log.txt") == log
-    }
-  })
-}
-
-test "a discard of T12 that was cut short isn't taken for one of T1" with scenarios {
-  log = storm_on(["T1", "T12"]) + "2020-03-01 discarded T1"
-  command = each("discard T12", "discard -n T12", "status --on 2100-01-01", "plan", "show storm")
+  (log, line) = each(
+    (storm_on(["T1", "T12"]) + "2020-03-01 discarded T1", 6),
+    (storm_on(["A", "B"]).trim_end(), 5),
+    (storm_and_derby + "2022-06-01 passed A", 8),
+    (storm_and_derby + "\n# checked by hand", 9),
+  )
+  commands = [
+    "status --on 2022-07-01",
+    "plan",
+    "mounts --on 2022-07-01",
+    "show storm --on 2100-01-01",
+    "discard T12",
+    "discard -n T12",
+    "discard A",
+    "discard storm@B",
+  ]
   with_files(one_copy_policy, log, () => {
-    expect tool(command) == cut_short(6)
-    expect read_file("log.txt") == log
-  })
-}
-
-test "a discard can't follow a line that has no end" with scenarios {
-  with_files(one_copy_policy, storm_on(["A", "B"]).trim_end(), () => {
-    expect tool("discard A") == cut_short(5)
-    expect tool("show storm --on 2100-01-01") == cut_short(5)
-  })
-}
-
-test "half of a job's line doesn't let the only undamaged copy go" with scenarios {
-  log = storm_and_derby + "2022-06-01 passed A"
-  with_files(one_copy_policy, log, () => {
-    expect tool("discard storm@B") == cut_short(8)
-    expect tool("status --on 2022-07-01") == cut_short(8)
+    for command in commands { expect tool(command) == cut_short(line) }
     expect saved_log() == log
+  })
+}
+
+test "once a job has ended its line, all of that line is weighed" with scenarios {
+  with_files(one_copy_policy, storm_and_derby + "2022-06-01 passed A", () => {
+    expect tool("discard storm@B") == cut_short(8)
     add_to_log(" except storm@A\n")
     expect tool("discard storm@B") == storm_refused
   })
 }
 
-test "a last comment needs its line end, since it would swallow the next line" with scenarios {
+test "a discard may follow a comment that ends with CR LF" with scenarios {
   stdout = """
     storm (news) meets the policy
 
@@ -148,9 +151,7 @@ test "a last comment needs its line end, since it would swallow the next line" w
     storm@B  trusted    leeds  2119-12-08  storm@A
 
     """
-  with_files(one_copy_policy, storm_and_derby + "\n# checked by hand", () => {
-    expect tool("mounts --on 2022-07-01") == cut_short(9)
-    write_file("log.txt", "{storm_and_derby}# checked by hand\n".replace("\n", "\r\n"))
+  with_files(one_copy_policy, "{storm_and_derby}# checked by hand\n".replace("\n", "\r\n"), () => {
     expect tool("discard A") == logged
     expect tool("show storm --on 2100-01-01") == CommandResult { stdout }
   })

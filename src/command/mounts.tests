@@ -1,8 +1,6 @@
 // What `mounts` prints.
-import server/scenarios { CommandResult, run_command, write_file }
-import ../main {
-  cut_short, error, example_log, four_class_policy, saved_log, tool, with_example, with_files,
-}
+import server/scenarios { CommandResult, run_command }
+import ../main { error, four_class_policy, saved_log, tool, with_example, with_files }
 
 test "mounts lists the best medium first, from all of them or from one site's" with scenarios {
   log = """
@@ -236,7 +234,5 @@ test "mounts exits with 2 for a bad option or a bad file" with scenarios {
     expect tool("mounts --limit 1.5") == error("--limit has to be an integer (see --help)")
     expect tool("mounts --free cup-final@T1") == error("there is no medium called cup-final@T1")
     expect run_command("-p policy.json -l x mounts") == error(`"x": no such file or folder`)
-    write_file("log.txt", concat([example_log, "2027-01-01 discarded T1"]))
-    expect tool("mounts") == cut_short(27)
   })
 }
