@@ -11,6 +11,7 @@ const byte_order_mark = "\u{feff}"
 
 pub data BadSyntax { expected: Text }
 pub data BadLine { number: Int, reason: Text }
+pub data NotUtf8 {}
 pub data UnusableName { name: Text }
 data InFuture { date: Date, today: Date }
 
@@ -20,6 +21,10 @@ pub BadSyntax is Shown {
 
 pub BadLine is Shown {
   fn text(self) -> Text { "line {@number}: {@reason}" }
+}
+
+pub NotUtf8 is Shown {
+  fn text(self) -> Text { "it isn't UTF-8 text" }
 }
 
 pub UnusableName is Shown {
@@ -41,44 +46,58 @@ pub fn check_names(policy: Policy) {
 }
 
 // Returns the archive as it stands on `today`. One bad line rejects the whole log, because the line
-// that was skipped could be the failure that matters.
-pub fn replay(take policy: Policy, log: Str, today: Date) -> Archive {
+// that was skipped could be the failure that matters. The log may be a text or a file's bytes.
+pub fn replay(take policy: Policy, log: [u8], today: Date) -> Archive {
   spec start = Batch(Archive(old policy))
   spec outcome = after_lines(start, lines_of(log), today)
-  claim if fails { outcome is some(:rejected) or not is_ended(log) }
+  claim if fails {
+    outcome is some(:rejected) or not is_ended(log) or log.utf8() is none
+  }
+
   claim if succeeds {
     outcome is some(:read(found)) and found.stands_for(result) and result.today == today
   }
 
   // What follows the last line end may be part of a longer line, so nothing is accepted there.
-  claim if succeeds { is_ended(log) }
+  claim if succeeds { is_ended(log) and log.utf8() is not none }
 
-  text = log.trim_prefix(byte_order_mark)
-  is_cut_short = not text.is_empty() and not text.ends_with("\n")
-  cut_line: Int? = if is_cut_short { text.split('\n').count() } else { none }
+  ended = ended_lines(log)
+  spec lines = lines_of(ended)
   var batch = Batch(Archive(policy))
-  for index, line in text.split('\n') {
-    invariant index <= lines_of(log).size and _rest.remaining() == lines_of(log)[index..]
-    invariant after_lines(start, lines_of(log)[..index], today) is some(:read(found))
+  for index, line in ended.trim_prefix(byte_order_mark).split('\n') {
+    invariant index <= lines.size and _rest.remaining() == lines[index..]
+    invariant after_lines(start, lines[..index], today) is some(:read(found))
       and identical(found, batch)
-    invariant if cut_line is some(number) { index < number }
-
-    if cut_line == index + 1 {
-      fail BadLine {
-        number: index + 1,
-        reason: "this line has no line end, so it may have been cut short",
-      }
-    }
 
     replay_line(edit batch, line, today) catch e {
-      proof stays_rejected(start, lines_of(log), index + 1, today)
+      proof stays_rejected(start, lines, index + 1, today)
       fail BadLine { number: index + 1, reason: "{e}" }
+    }
+  }
+
+  if ended.size < log.size {
+    fail BadLine {
+      number: ended.count("\n") + 1,
+      reason: "this line has no line end, so it may have been cut short",
     }
   }
 
   var archive = batch.finish()
   archive.advance_to(today) catch _ { panic("no entry is later than today") }
   archive
+}
+
+// A log without its last line, if that has no end. Such a line may stop inside a character, so it
+// isn't decoded.
+fn ended_lines(log: [u8]) -> Str {
+  claim if is_ended(log) { succeeds == (log.utf8() is not none) }
+  claim if succeeds {
+    if is_ended(log) { result.bytes == log } else { result.size < log.size }
+  }
+
+  if log == byte_order_mark.bytes { return byte_order_mark }
+  size = if log.find_last('\n') is some(end) { end + 1 } else { 0 }
+  log[..size].utf8() else fail NotUtf8 {}
 }
 
 fn replay_line(edit batch: Batch, line: Str, today: Date) {
@@ -89,7 +108,7 @@ fn replay_line(edit batch: Batch, line: Str, today: Date) {
 
 // Returns the log with a line added that discards these copies. It fails with `archive.Refused` if
 // that would leave a title short.
-pub fn with_discard(policy: Policy, log: Str, today: Date, targets: [Target]) -> Text {
+pub fn with_discard(policy: Policy, log: [u8], today: Date, targets: [Target]) -> Text {
   require not targets.is_empty()
 
   claim if succeeds { Archive.discard(date: today, targets: targets) returned _ }
@@ -97,7 +116,7 @@ pub fn with_discard(policy: Policy, log: Str, today: Date, targets: [Target]) ->
 
   // The old log is kept. The new one replays to the same copies without the targets, and no new
   // breach.
-  claim if succeeds { log.bytes.is_prefix_of(result.bytes) }
+  claim if succeeds { log.is_prefix_of(result.bytes) }
   claim if succeeds and is_readable(policy, result, today) returns answer { answer }
   claim if succeeds
       and replay(policy, log, today) returns was
@@ -109,7 +128,7 @@ pub fn with_discard(policy: Policy, log: Str, today: Date, targets: [Target]) ->
   spec judged = archive
   archive.discard(today, targets)
   line = discard_line(today, targets)
-  longer = "{log}{line}\n"
+  longer = "{ended_lines(log)}{line}\n"
   spec start = Batch(Archive(policy))
   proof held_targets_can_be_logged(start, lines_of(log), today, judged, targets)
   proof added_line_is_read_last(start, log, line, longer, today)

@@ -39,8 +39,10 @@ fn discard(options: Options, names: Targets, is_dry_run: Bool) -> Outcome {
   file = if is_dry_run { io.open(path) } else { take_turn(path) }
   if not policy_file.is_current() { policy_file = read_policy(options.policy) }
   seen = file.stat()
-  log = log_text(path, file.read_all())
+  log = file.read_all()
   longer = event_log.with_discard(policy_file.policy, log, today(), targets) catch e {
+    // Trying again wouldn't mend this, whatever has been added meanwhile.
+    if e is event_log.NotUtf8(_) { fail io.error(path, :not_utf8) }
     check_inputs(policy_file, path, seen)
     fail e
   }

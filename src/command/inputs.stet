@@ -28,22 +28,10 @@ fn PolicyFile.is_current(self) -> Bool {
   if io.stat(@path)?.kind == :file { io.read(@path) == @text.bytes } else { @is_piped }
 }
 
-fn log_text(path: Path, take bytes: List<u8>) -> Text {
-  // A log that looks whole is just what the file holds.
-  claim if succeeds and event_log.is_ended(result) { result == old bytes }
-
-  // An unended line may stop inside a character. `replay` rejects it, and can say which line it is.
-  unended = if bytes.find_last('\n') is some(end) { end + 1 } else { 0 }
-  if bytes[unended..].utf8() is none {
-    bytes.truncate(unended)
-    bytes.extend("\u{fffd}")
-  }
-
-  bytes.into_text() else fail io.error(path, :not_utf8)
-}
-
 fn read_archive(options: Options, when: When) -> Archive {
   path = options.log.path()
   policy = read_policy(options.policy).policy
-  event_log.replay(policy, log_text(path, io.read(path)), when.on else today())
+  event_log.replay(policy, io.read(path), when.on else today()) catch event_log.NotUtf8(_) {
+    fail io.error(path, :not_utf8)
+  }
 }
