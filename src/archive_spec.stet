@@ -10,6 +10,15 @@ pub spec fn Archive.is_named(self, target: Target, title: Str, at: Int) -> Bool 
   target.names(title, @copies(title), at)
 }
 
+// Whether these are exactly the copies that a target names, once each.
+spec fn Archive.lists(self, ids: [CopyId], target: Target) -> Bool {
+  ids.all_distinct(id => id)
+    and (every id in ids { @is_named(target, id.title, id.at) })
+    and every id: CopyId {
+      if @is_named(target, id.title, id.at) { ids.has(id) }
+    }
+}
+
 // Whether a target names a copy that the archive still has.
 pub spec fn Archive.holds(self, target: Target) -> Bool {
   any id: CopyId {
@@ -92,25 +101,4 @@ pub spec fn Archive.would_be_short(self, targets: [Target], title: Str, day: Dat
   @is_touched(targets, title)
     and @titles.get(title) is some(found)
     and not is_safe(found.rule, @copies_without(targets, title), @media, day)
-}
-
-pub proof fn same_members_same_size(real: Set<Text>, model: SpecSet<Text>) {
-  require every name: Text { real.has(name) == model.has(name) }
-  claim real.size == model.size()
-}
-
-pub proof fn holds_if_it_has_titles(archive: Archive, name: Str) {
-  claim archive.holds(:all_on(name))
-    == (archive.media.get(name) is some(medium) and not medium.titles.is_empty())
-
-  if archive.media.get(name) is some(medium) and not medium.titles.is_empty() {
-    title = medium.titles.keys()[0]
-    prove medium.titles.has(title) and has_copy_on(archive.copies(title), name)
-    found =
-      archive.copies(title).find_where(replica => replica.medium == name and replica.fate is :held)
-    if found is some(at) {
-      id = CopyId { title, at }
-      prove archive.is_named(:all_on(name), id.title, id.at)
-    }
-  }
 }

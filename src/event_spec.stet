@@ -144,6 +144,16 @@ pub spec fn Archive.is_after_failure(self, target: Target, title: Str, now: [Rep
   }
 }
 
+// Whether just these copies have become damaged, and just those in doubt have become suspect.
+spec fn Archive.is_after_damaging(self, failed: [CopyId], after: Archive) -> Bool {
+  every title: Text {
+    now = after.copies(title)
+    now.size == @copies(title).size and every at, replica in @copies(title) {
+      now[at] == after_failure(replica, failed.has(CopyId { title, at }), inherits_doubt(now, at))
+    }
+  }
+}
+
 pub spec fn after_failure(replica: Replica, has_failed: Bool, is_in_doubt: Bool) -> Replica {
   if has_failed { return Replica { ..replica, condition: :damaged } }
   if is_in_doubt and replica.condition is :sound {
@@ -163,6 +173,25 @@ pub spec fn Archive.is_after_loss(self, medium: Str, title: Str, now: [Replica])
         replica
       }
   }
+}
+
+// Whether just these copies have met that fate, and their media remember them.
+spec fn Archive.is_after_removing(self, ids: [CopyId], fate: Fate, after: Archive) -> Bool {
+  after.has_titles_of(self)
+    and after.has_media_of(self)
+    and (every title: Text {
+      after.copies(title).size == @copies(title).size and every at, replica in @copies(title) {
+        after.copies(title)[at]
+          == if ids.has(CopyId { title, at }) { Replica { ..replica, fate } } else { replica }
+      }
+    })
+    and every name: Text {
+      every id: CopyId {
+        after.has_departed(name, id)
+          == (@has_departed(name, id)
+            or (ids.has(id) and @copies(id.title).get(id.at)?.medium == name))
+      }
+    }
 }
 
 // The class of a title that has been declared.
