@@ -1,7 +1,7 @@
 // The state of a whole archive, which is built by recording events in the order that they happened.
 // This file has what always holds of that state. Each job that's done with it has a part.
 part recording, batch, discarding, finding, coverage
-part archive_spec, event_spec, proofs/archive, proofs/batch
+part archive_spec, batch_spec, event_spec, proofs/archive, proofs/batch, proofs/trust
 
 import time { Date }
 import ./events { CopyName, Event, Problem, Target }

@@ -12,7 +12,7 @@ pub type Batch {
   passed: List<Text> = [],               // the medium of each pass
   last_passes: Map<Text, Pass> = Map(),  // by medium
   // How many passes there were when each title last caught up. It goes by the title's position, as
-  // a second map of all the titles would slow down every event.
+  // a second map of all the titles would slow down every event. See `keeps_title_positions`.
   passes_seen: List<Size> = [],
 }
   claim every medium, pass in @last_passes { @passed.get(pass.at) == medium }
@@ -27,17 +27,23 @@ pub fn Batch.new(take archive: Archive) -> Batch {
   Batch { archive }
 }
 
-// Keeps to the same rules as `Archive.record`.
+// Makes the same promise as `Archive.record`, of the archives that it stands for before and after.
+// `finish` shows that it always stands for one.
 pub fn Batch.record(edit self, date: Date, event: Event) {
   spec before = old self
-  claim succeeds == before.so_far().accepts(date, event)
-  claim if fails { before.means_the_same(self) }
-  claim if succeeds { before.so_far().has_records_after(date, event, @so_far()) }
   claim every was: Archive {
     if before.stands_for(was) and was.today <= date {
-      succeeds == was.accepts(date, event) and if succeeds { @follows(was, date, event) }
+      succeeds == was.accepts(date, event) and every now: Archive {
+        if succeeds and @stands_for(now) and now.today == date { was.leads_to(date, event, now) }
+      }
     }
   }
+
+  claim if fails { before.means_the_same(self) }
+
+  // A missed pass has no bearing on these parts of the promise, so they hold before catching up.
+  claim succeeds == before.so_far().accepts(date, event)
+  claim if succeeds { before.so_far().is_catalog_after(date, event, @so_far()) }
 
   if not @passed.is_empty() { @catch_up_all(@archive.titles_in(event), skipped: Set()) }
   spec ready = self
@@ -48,7 +54,8 @@ pub fn Batch.record(edit self, date: Date, event: Event) {
     else => @record_at_once(date, event)
   }
 
-  proof keeps_records(before.archive, ready.archive, date, event, @archive)
+  proof catalog_ignores_missed_passes(before.archive, ready.archive, date, event, @archive)
+  proof keeps_the_promise(before, date, event, self)
 }
 
 // The archive, with every event's effects.
@@ -78,11 +85,11 @@ fn Batch.record_at_once(edit self, date: Date, event: Event) {
   proved require passed_medium(event) is none and before.is_ready_for(event)
   claim succeeds == before.archive.accepts(date, event)
   claim if fails { identical(self, before) }
-  claim if succeeds { before.archive.has_records_after(date, event, @archive) }
-  claim if succeeds { before.is_followed_by(date, event, self) }
+  claim if succeeds { before.archive.is_catalog_after(date, event, @archive) }
+  claim if succeeds { before.gives_right_outcome(date, event, self) }
 
   @archive.record(date, event)
-  proof follows_at_once(before, date, event, self)
+  proof is_right_at_once(before, date, event, self)
 }
 
 fn Batch.record_pass(edit self, date: Date, medium: Str) {
@@ -90,9 +97,9 @@ fn Batch.record_pass(edit self, date: Date, medium: Str) {
   spec event = Event.passed(:all_on(medium))
   claim succeeds == before.archive.accepts(date, event)
   claim if fails { identical(self, before) }
-  claim if succeeds { before.archive.has_records_after(date, event, @archive) }
+  claim if succeeds { before.archive.is_catalog_after(date, event, @archive) }
   claim if succeeds { before.has_noted_pass(date, medium, self) }
-  claim if succeeds { before.is_followed_by(date, event, self) }
+  claim if succeeds { before.gives_right_outcome(date, event, self) }
 
   @archive.check_order(date)
   due = @archive.medium(medium).next_check(date)
@@ -101,7 +108,7 @@ fn Batch.record_pass(edit self, date: Date, medium: Str) {
   @archive.today = date
   @last_passes[medium] = Pass { at: @passed.size, due }
   @passed.push(medium)
-  proof follows_pass(before, date, medium, self)
+  proof is_right_after_pass(before, date, medium, self)
 }
 
 // As in `Archive.record_pass_except`, the good copies get their pass before any doubt is cast.
@@ -111,8 +118,8 @@ fn Batch.record_pass_except(edit self, date: Date, medium: Str, names: [CopyName
   proved require before.is_ready_for(event)
   claim succeeds == before.archive.accepts(date, event)
   claim if fails { identical(self, before) }
-  claim if succeeds { before.archive.has_records_after(date, event, @archive) }
-  claim if succeeds { before.is_followed_by(date, event, self) }
+  claim if succeeds { before.archive.is_catalog_after(date, event, @archive) }
+  claim if succeeds { before.gives_right_outcome(date, event, self) }
 
   @archive.check_order(date)
   failed = @archive.find_excepted(medium, names)
@@ -130,7 +137,7 @@ fn Batch.record_pass_except(edit self, date: Date, medium: Str, names: [CopyName
   }
 
   prove noted.archive.differs_only_in_copies(@archive)
-  proof follows_pass_except(before, date, medium, names, failed, noted, passed, self)
+  proof is_right_after_pass_except(before, date, medium, names, failed, noted, passed, self)
 }
 
 fn Batch.catch_up_all(edit self, titles: [Text], skipped: Set<CopyId>) {
@@ -144,6 +151,7 @@ fn Batch.catch_up_all(edit self, titles: [Text], skipped: Set<CopyId>) {
     }
   }
 
+  // A skipped copy loses its passes for good, but otherwise catching up changes no answer.
   claim if skipped.is_empty() { before.means_the_same(self) }
 
   for done, title in titles {
@@ -189,6 +197,8 @@ fn Batch.catch_up(edit self, title: Str, skipped: Set<CopyId>) {
     replica = lineage.copies[at]
     due = missed.get(replica.medium) else continue
     if replica.fate is not :held or replica.condition is :damaged { continue }
+
+    // `is_empty` is only for speed. It's nearly always true, and a CopyId copies the title's name.
     if skipped.is_empty() or not skipped.has(CopyId { title, at }) { lineage.record_pass(at, due) }
   }
 }

@@ -1,5 +1,6 @@
-// When each event has to be accepted, and what it has to do. `Archive.record` claims all of this.
-// `self` is always the archive before the event, and `now` is one title's copies after it.
+// What is promised of an event. `Archive.record` and `Batch.record` both claim that they take just
+// the events that an archive `accepts`, and that each `leads_to` the archive that they then hold.
+// `self` is always the archive before the event, and `now` is what there is after it.
 part of archive
 
 pub spec fn Archive.accepts(self, date: Date, event: Event) -> Bool {
@@ -17,6 +18,30 @@ pub spec fn Archive.accepts(self, date: Date, event: Event) -> Bool {
     :lost(medium) => @has_medium(medium)
     :discarded(targets) => every target in targets { @holds(target) }
   }
+}
+
+// Whether `now` is this archive after an event that it accepts.
+pub spec fn Archive.leads_to(self, date: Date, event: Event, now: Archive) -> Bool {
+  @is_catalog_after(date, event, now)
+    and @are_breaches_after(date, event, now.breaches)
+    and (every title: Text { @is_outcome(date, event, title, now.copies(title)) })
+    and every title: Text { @trusts_rightly(date, event, title, now.copies(title)) }
+}
+
+// The catalog is all that doesn't depend on which copies are trusted: the date, the policy, each
+// title's class, and the media.
+pub spec fn Archive.is_catalog_after(self, date: Date, event: Event, now: Archive) -> Bool {
+  now.today == date
+    and identical(now.policy, @policy)
+    and @adds_departures(passed_medium(event), now)
+    and every name: Text {
+      now.titles.get(name)?.class == @class_after(event, name)
+        and @is_medium_after(event, name, now.media.get(name))
+    }
+}
+
+pub spec fn Archive.are_breaches_after(self, date: Date, event: Event, now: [Breach]) -> Bool {
+  if event is :discarded(targets) { @adds_breaches(date, targets, now) } else { now == @breaches }
 }
 
 // Whether these name some of the copies that a medium holds, but not all of them, and nothing else.
@@ -45,6 +70,7 @@ pub spec fn Archive.due(self, name: Str, date: Date) -> Date? {
   if medium.is_lost { none } else { date.plus_days(medium.check_every) }
 }
 
+// Whether `now` is just what the event makes of this title's copies.
 pub spec fn Archive.is_outcome(self, date: Date, event: Event, title: Str, now: [Replica]) -> Bool {
   match event {
     :title(_, _) | :medium(_, _, _) | :moved(_, _) => now == @copies(title)
@@ -200,12 +226,15 @@ pub spec fn Archive.class_after(self, event: Event, title: Str) -> Text? {
   @titles.get(title)?.class
 }
 
+// Whether the same titles are there, each with the same class and position.
 spec fn Archive.has_titles_of(self, other: Archive) -> Bool {
-  @keeps_order_of(other)
+  @keeps_title_positions(other)
     and every name: Text { @titles.get(name)?.class == other.titles.get(name)?.class }
 }
 
-pub spec fn Archive.keeps_order_of(self, other: Archive) -> Bool {
+// Whether each of the other's titles has the same position here. No answer depends on that, but a
+// Batch finds a title in `passes_seen` by its position, so no step of an event may move one.
+pub spec fn Archive.keeps_title_positions(self, other: Archive) -> Bool {
   every name: Text {
     if other.titles.has(name) { @titles.position(name) == other.titles.position(name) }
   }
@@ -274,7 +303,25 @@ pub spec fn Archive.adds_breaches(self, date: Date, targets: [Target], breaches:
     }
 }
 
-// Whether there's a reason for `replica`, which is at this index after the event, to be trusted.
+// The harm that no event may do. This is worded apart from `is_outcome`, so that a mistake there
+// can't hide it.
+pub spec fn Archive.trusts_rightly(
+  self,
+  date: Date,
+  event: Event,
+  title: Str,
+  now: [Replica],
+) -> Bool {
+  (every at, replica in now {
+    if replica.is_trusted(date) { @explains_trust(date, event, title, at, replica) }
+  })
+    and if event is :passed_except(medium, names) {
+      @trusts_just_good_files(medium, names, date, title, now)
+    }
+}
+
+// Trust never comes from nowhere. A copy that has it after the event had it already, has just
+// passed its own check, has just come from outside, or has just been made from a copy that has it.
 pub spec fn Archive.explains_trust(
   self,
   date: Date,
@@ -296,7 +343,8 @@ pub spec fn Archive.explains_trust(
   @copies(title).get(from) is some(source) and source.is_trusted(date)
 }
 
-// Whether the right copies count after a reading of this medium that found these ones bad.
+// After a reading, its bad files don't count, and nor does an unchecked copy that was made from one
+// since it last passed. The medium's other undamaged copies do.
 pub spec fn Archive.trusts_just_good_files(
   self,
   medium: Str,

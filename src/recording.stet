@@ -3,44 +3,10 @@ part of archive
 
 // Records something that has happened. If it's rejected, the archive stays as it was.
 pub fn Archive.record(edit self, date: Date, event: Event) {
-  claim if succeeds { @today == date } else { identical(self, old self) }
-
   spec before = old self
   claim succeeds == before.accepts(date, event)
-  claim if succeeds {
-    every title: Text { before.is_outcome(date, event, title, @copies(title)) }
-  }
-
-  claim if succeeds {
-    every name: Text {
-      @titles.get(name)?.class == before.class_after(event, name)
-        and before.is_medium_after(event, name, @media.get(name))
-    }
-  }
-
-  claim if succeeds { before.adds_departures(passed_medium(event), self) }
-  claim identical(@policy, before.policy) and @keeps_order_of(before)
-  claim if succeeds and event is :discarded(targets) {
-    before.adds_breaches(date, targets, @breaches)
-  } else {
-    @breaches == before.breaches
-  }
-
-  // Trust never comes from nowhere. A copy that has it had it already, has just passed its own
-  // check, has just come from outside, or has just been made from a copy that has it.
-  claim every title: Text {
-    every at, replica in @copies(title) {
-      if replica.is_trusted(date) { before.explains_trust(date, event, title, at, replica) }
-    }
-  }
-
-  // After a reading, its bad files don't count, and nor does an unchecked copy that was made from
-  // one since it last passed. The medium's other undamaged copies do.
-  claim if succeeds and event is :passed_except(medium, names) {
-    every title: Text {
-      before.trusts_just_good_files(medium, names, date, title, @copies(title))
-    }
-  }
+  claim if succeeds { before.leads_to(date, event, self) } else { identical(self, before) }
+  claim @keeps_title_positions(before)
 
   @check_order(date)
   match event {
@@ -58,6 +24,15 @@ pub fn Archive.record(edit self, date: Date, event: Event) {
   }
 
   @today = date
+
+  // The parts of `leads_to` are proved one at a time, as that's much quicker than all at once.
+  prove every name: Text { @titles.get(name)?.class == before.class_after(event, name) }
+  prove every name: Text { before.is_medium_after(event, name, @media.get(name)) }
+  prove before.adds_departures(passed_medium(event), self)
+  prove before.is_catalog_after(date, event, self)
+  prove before.are_breaches_after(date, event, @breaches)
+  prove every title: Text { before.is_outcome(date, event, title, @copies(title)) }
+  proof outcome_trusts_rightly(before, date, event, self)
 }
 
 fn Archive.add_title(edit self, name: Str, class: Str) {
@@ -129,6 +104,12 @@ fn Archive.record_pass(edit self, date: Date, target: Target, skipped: Set<CopyI
   claim succeeds == (before.holds(target) and before.due(target.medium(), date) is not none)
   claim if succeeds { @has_titles_of(before) } else { identical(self, before) }
   claim if succeeds { before.adds_departures(passed_medium(:passed(target)), self) }
+  claim if succeeds {
+    every name: Text {
+      before.is_medium_after(:passed(target), name, @media.get(name))
+    }
+  }
+
   claim if succeeds and before.due(target.medium(), date) is some(day) {
     every title: Text {
       before.is_after_pass(target, skipped.keys(), day, title, @copies(title))
@@ -172,6 +153,12 @@ fn Archive.record_pass_except(edit self, date: Date, medium: Str, names: [CopyNa
   claim succeeds == (before.can_except(medium, names) and before.due(medium, date) is not none)
   claim if succeeds { @has_titles_of(before) } else { identical(self, before) }
   claim if succeeds { before.adds_departures(medium, self) }
+  claim if succeeds {
+    every name: Text {
+      before.is_medium_after(:passed_except(medium, names), name, @media.get(name))
+    }
+  }
+
   claim if succeeds and before.due(medium, date) is some(day) {
     every title: Text {
       before.is_after_pass_except(medium, names, day, title, @copies(title))

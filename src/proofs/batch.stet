@@ -2,73 +2,16 @@
 // never runs this.
 part of archive
 
-// All that a Batch has recorded, but for the passes that titles have missed.
-pub spec fn Batch.so_far(self) -> Archive { @archive }
-
-// When a medium is next due, if it has passed since there were `seen` passes.
-spec fn Batch.due_since(self, seen: Int, medium: Str) -> Date? {
-  pass = @last_passes.get(medium) else return none
-  if pass.at >= seen { pass.due } else { none }
-}
-
-spec fn Batch.seen(self, title: Str) -> Int {
-  position = @archive.titles.position(title) else return @passed.size
-  @passes_seen.get(position) else 0
-}
-
-spec fn Batch.missed(self, title: Str, medium: Str) -> Date? { @due_since(@seen(title), medium) }
-
-spec fn Batch.is_caught_up(self, title: Str) -> Bool { @seen(title) == @passed.size }
-
-// A title's copies, as they'll be once it has caught up.
-pub spec fn Batch.copies(self, title: Str) -> [Replica] {
-  copies = @archive.copies(title)
-  copies.map(replica => after_pass(replica, @missed(title, replica.medium), @archive.count(title)))
-}
-
-spec fn Archive.count(self, title: Str) -> Size { @titles.get(title)?.lineage.copies.size else 0 }
-
-spec fn after_pass(replica: Replica, due: Date?, count: Size) -> Replica {
-  trusted_through = due else return replica
-  if replica.fate is not :held or replica.condition is :damaged { return replica }
-  Replica { ..replica, condition: :sound, trusted_through, copies_at_last_pass: count }
-}
-
-// Whether this archive has just what the Batch has recorded. More time may have passed in it.
-pub spec fn Batch.stands_for(self, archive: Archive) -> Bool {
-  @archive.today <= archive.today
-    and identical(archive.policy, @archive.policy)
-    and identical(archive.media, @archive.media)
-    and archive.breaches == @archive.breaches
-    and archive.has_titles_of(@archive)
-    and @archive.has_same_places(archive)
-    and every title: Text { archive.copies(title) == @copies(title) }
-}
-
-// Whether a Batch has the copies and the breaches that `Archive.record` claims to make of `was`.
-pub spec fn Batch.follows(self, was: Archive, date: Date, event: Event) -> Bool {
+// Whether this Batch will have the copies and the breaches that the event makes of `was`.
+spec fn Batch.has_outcome_of(self, was: Archive, date: Date, event: Event) -> Bool {
   (every title: Text { was.is_outcome(date, event, title, @copies(title)) })
-    and if event is :discarded(targets) {
-      was.adds_breaches(date, targets, @archive.breaches)
-    } else {
-      @archive.breaches == was.breaches
-    }
+    and was.are_breaches_after(date, event, @archive.breaches)
 }
 
-// The rest of what it claims, on which a missed pass has no bearing.
-pub spec fn Archive.has_records_after(self, date: Date, event: Event, now: Archive) -> Bool {
-  now.today == date
-    and identical(now.policy, @policy)
-    and @adds_departures(passed_medium(event), now)
-    and every name: Text {
-      now.titles.get(name)?.class == @class_after(event, name)
-        and @is_medium_after(event, name, now.media.get(name))
-    }
-}
-
-spec fn Batch.is_followed_by(self, date: Date, event: Event, now: Batch) -> Bool {
+// Whether `now` has the event's outcome, for any archive that this Batch stands for.
+spec fn Batch.gives_right_outcome(self, date: Date, event: Event, now: Batch) -> Bool {
   every was: Archive {
-    if @stands_for(was) and was.today <= date { now.follows(was, date, event) }
+    if @stands_for(was) and was.today <= date { now.has_outcome_of(was, date, event) }
   }
 }
 
@@ -80,14 +23,6 @@ spec fn Archive.differs_only_in_copies(self, now: Archive) -> Bool {
     and now.breaches == @breaches
     and now.has_titles_of(self)
     and @has_same_places(now)
-}
-
-spec fn Archive.has_same_places(self, now: Archive) -> Bool {
-  every title: Text {
-    now.copies(title).size == @copies(title).size and every at, replica in @copies(title) {
-      now.copies(title)[at].medium == replica.medium and now.copies(title)[at].fate == replica.fate
-    }
-  }
 }
 
 spec fn Batch.has_same_passes(self, now: Batch) -> Bool {
@@ -183,32 +118,57 @@ proof fn gets_ready(batch: Batch, ready: Batch, date: Date, event: Event) {
   }
 }
 
-proof fn keeps_records(a: Archive, b: Archive, date: Date, event: Event, now: Archive) {
-  require a.differs_only_in_copies(b), b.has_records_after(date, event, now)
-  claim a.has_records_after(date, event, now)
+proof fn catalog_ignores_missed_passes(
+  a: Archive,
+  b: Archive,
+  date: Date,
+  event: Event,
+  now: Archive,
+) {
+  require a.differs_only_in_copies(b), b.is_catalog_after(date, event, now)
+  claim a.is_catalog_after(date, event, now)
+}
+
+// With the right catalog and the right outcome, a Batch has all that `leads_to` asks.
+proof fn keeps_the_promise(batch: Batch, date: Date, event: Event, after: Batch) {
+  require batch.archive.accepts(date, event), batch.gives_right_outcome(date, event, after)
+  require batch.archive.is_catalog_after(date, event, after.archive)
+  claim every was: Archive {
+    every now: Archive {
+      if batch.stands_for(was)
+          and was.today <= date
+          and after.stands_for(now)
+          and now.today == date {
+        was.leads_to(date, event, now)
+      }
+    }
+  } by {
+    accepts_the_same(batch.archive, was, date, event)
+    names_the_same(batch.archive, was)
+    names_the_same(after.archive, now)
+    prove was.is_catalog_after(date, event, now)
+    prove every title: Text { was.is_outcome(date, event, title, now.copies(title)) }
+    outcome_trusts_rightly(was, date, event, now)
+  }
 }
 
 // The titles that the event involves have caught up, and it does nothing to the others.
-proof fn follows_at_once(batch: Batch, date: Date, event: Event, now: Batch) {
+proof fn is_right_at_once(batch: Batch, date: Date, event: Event, now: Batch) {
   spec archive = batch.archive
 
   require batch.is_ready_for(event), passed_medium(event) is none, archive.accepts(date, event)
   require identical(now.last_passes, batch.last_passes), identical(now.passed, batch.passed)
-  require identical(now.passes_seen, batch.passes_seen), now.archive.keeps_order_of(archive)
+  require identical(now.passes_seen, batch.passes_seen), now.archive.keeps_title_positions(archive)
   require every title: Text {
     archive.is_outcome(date, event, title, now.archive.copies(title))
   }
 
-  require if event is :discarded(targets) {
-    archive.adds_breaches(date, targets, now.archive.breaches)
-  } else {
-    now.archive.breaches == archive.breaches
-  }
+  require archive.are_breaches_after(date, event, now.archive.breaches)
 
-  claim batch.is_followed_by(date, event, now)
+  claim batch.gives_right_outcome(date, event, now)
 
   prove every was: Archive {
-    if batch.stands_for(was) and was.today <= date { now.follows(was, date, event) }
+    if batch.stands_for(was) and was.today <= date { now.has_outcome_of(was, date, event) }
   } by {
     accepts_the_same(archive, was, date, event)
     prove every title: Text { was.is_outcome(date, event, title, now.copies(title)) } by {
@@ -308,13 +268,13 @@ proof fn starts_the_same(was: [Replica], now: [Replica], count: Int) {
 }
 
 // A medium's later pass overrides an earlier one.
-proof fn follows_pass(batch: Batch, date: Date, medium: Str, now: Batch) {
+proof fn is_right_after_pass(batch: Batch, date: Date, medium: Str, now: Batch) {
   require batch.has_noted_pass(date, medium, now), batch.archive.due(medium, date) is not none
-  claim batch.is_followed_by(date, :passed(:all_on(medium)), now)
+  claim batch.gives_right_outcome(date, :passed(:all_on(medium)), now)
 }
 
 // The pass is `noted`, the named titles have then `passed`, and `now` their bad files are damaged.
-proof fn follows_pass_except(
+proof fn is_right_after_pass_except(
   batch: Batch,
   date: Date,
   medium: Str,
@@ -343,12 +303,12 @@ proof fn follows_pass_except(
   require passed.archive.is_after_damaging(failed.keys(), now.archive)
   require passed.has_same_passes(now), identical(now.passes_seen, passed.passes_seen)
 
-  claim batch.is_followed_by(date, event, now)
+  claim batch.gives_right_outcome(date, event, now)
 
   due = batch.archive.due(medium, date) else return
-  follows_pass(batch, date, medium, noted)
+  is_right_after_pass(batch, date, medium, noted)
   prove every was: Archive {
-    if batch.stands_for(was) and was.today <= date { now.follows(was, date, event) }
+    if batch.stands_for(was) and was.today <= date { now.has_outcome_of(was, date, event) }
   } by {
     names_the_same(batch.archive, was)
     prove was.due(medium, date) == due

@@ -22,22 +22,23 @@ fn after_line(batch: Batch, line: [u8], today: Date) -> Outcome? {
           and batch.stands_for(was)
           and says_discarded(line, today, targets)
           and allows(was, targets, today) {
-        outcome is :read(now) and has_discarded(now, was, targets)
+        outcome is :read(now) and has_discarded(now, was, targets, today)
       }
     }
   }
 
   var next = copy batch
   replay_line(edit next, try line.utf8(), today) catch _ { return :rejected }
-  spec breaches = next.so_far().breaches
   prove every was: Archive {
-    every targets: List<Target> {
-      if allows(was, targets, today) and was.adds_breaches(today, targets, breaches) {
-        breaches == was.breaches
+    every now: Archive {
+      every targets: List<Target> {
+        if allows(was, targets, today) and was.adds_breaches(today, targets, now.breaches) {
+          now.breaches == was.breaches
+        }
       }
     }
   } by {
-    if breaches[was.breaches.size..].first() is some(breach) {
+    if now.breaches[was.breaches.size..].first() is some(breach) {
       prove was.would_be_short(targets, breach.title, today)
     }
   }
@@ -45,9 +46,13 @@ fn after_line(batch: Batch, line: [u8], today: Date) -> Outcome? {
   :read(next)
 }
 
-spec fn has_discarded(now: Batch, was: Archive, targets: [Target]) -> Bool {
-  now.so_far().breaches == was.breaches
-    and every title: Text { now.copies(title) == was.copies_without(targets, title) }
+spec fn has_discarded(batch: Batch, was: Archive, targets: [Target], today: Date) -> Bool {
+  every now: Archive {
+    if batch.stands_for(now) and now.today == today {
+      now.breaches == was.breaches
+        and every title: Text { now.copies(title) == was.copies_without(targets, title) }
+    }
+  }
 }
 
 spec fn after_lines(start: Batch, lines: [[u8]], today: Date) -> Outcome? {
@@ -142,6 +147,6 @@ proof fn discard_is_replayed(
     allows(judged, targets, today)
   require after_lines(start, lines, today) is some(:read(found)) and found.stands_for(judged)
   claim if then_line(after_lines(start, lines, today), line, today) is some(outcome) {
-    outcome is :read(now) and has_discarded(now, judged, targets)
+    outcome is :read(now) and has_discarded(now, judged, targets, today)
   }
 }
