@@ -56,5 +56,10 @@ pub fn Rule.shortfall(self, coverage: Coverage) -> Shortfall? {
   Shortfall { copies, sites, required_sites: @required_sites.difference(coverage.sites) }
 }
 
-// The fewest further trusted copies that would meet the rule, if they were in the right places.
-pub fn Shortfall.gap(self) -> Int { max(@copies, max(@sites, @required_sites.size)) }
+pub fn Shortfall.gap(self) -> Int { gap_of(@copies, @sites, @required_sites.size) }
+
+// The fewest further trusted copies that would make up for lacking this much, if they were in the
+// right places.
+pub fn gap_of(copies: Int, sites: Int, required_sites: Int) -> Int {
+  max(copies, max(sites, required_sites))
+}

@@ -1,8 +1,10 @@
 // Puts media in the order that does the most good soonest. It keeps a score for each medium, and
 // after a reading weighs again only the titles that it helped.
+part proofs/reading_order
+
 import ./archive { Archive, Title }
 import ./outlook { Outlook }
-import ./policy { Coverage, Rule }
+import ./policy { Coverage, Rule, gap_of }
 
 // A medium to read, and the numbers of titles that it rescues and helps at its turn.
 pub data Reading { medium: Text, site: Text, rescues: Int = 0, helps: Int = 0 }
@@ -10,10 +12,11 @@ pub data Reading { medium: Text, site: Text, rescues: Int = 0, helps: Int = 0 }
 // What a title gains from a trusted copy on one more medium. Each case includes those before it.
 type Gain = extra_copy | new_site | required_site
 
-// How much a title lacks.
+// How much a title lacks. Unlike a Shortfall, it only counts the required sites, so it's quick to
+// work out afresh for each offer.
 data Need { has_no_copy: Bool, copies: Int, sites: Int, required_sites: Int }
 
-fn Need.gap(self) -> Int { max(@copies, max(@sites, @required_sites)) }
+fn Need.gap(self) -> Int { gap_of(@copies, @sites, @required_sites) }
 
 fn Need.after(self, gain: Gain) -> Need {
   Need {
@@ -26,27 +29,6 @@ fn Need.after(self, gain: Gain) -> Need {
 
 fn Need.is_helped_by(self, gain: Gain) -> Bool { @has_no_copy or @after(gain).gap() < @gap() }
 
-// A medium that doesn't help a title won't help after another is read, whether or not that one
-// takes its site. So a score can only fall.
-pub proof fn help_never_starts(need: Need, taken: Gain, offered: Gain) {
-  require need.copies >= 0, need.sites >= 0, need.required_sites >= 0
-  require need.required_sites > 0 or (taken != :required_site and offered != :required_site)
-
-  claim need.is_helped_by(offered)
-    or not (need.after(taken).is_helped_by(offered) or need.after(taken).is_helped_by(:extra_copy))
-}
-
-// A reading that doesn't help a title has no bearing on whether the next one does, even at the same
-// site. So that title's need and offers can stay as they are.
-pub proof fn no_help_is_no_change(need: Need, taken: Gain, offered: Gain) {
-  require need.copies >= 0, need.sites >= 0, need.required_sites >= 0
-  require need.required_sites > 0 or (taken != :required_site and offered != :required_site)
-  require not need.is_helped_by(taken)
-
-  claim need.after(taken).is_helped_by(offered) == need.is_helped_by(offered)
-  claim not need.after(taken).is_helped_by(:extra_copy)
-}
-
 fn gain_at(site: Str, rule: Rule, coverage: Coverage) -> Gain {
   if coverage.sites.has(site) { return :extra_copy }
   if rule.required_sites.has(site) { :required_site } else { :new_site }
@@ -57,9 +39,11 @@ data Offer { candidate: Size, gain: Gain }
 
 data ShortTitle { need: Need, offers: List<Offer> }
 
-// A medium that may be listed, and where its offers are: the index of a title, and then of an
-// offer.
-data Candidate { reading: Reading, offers: List<(Size, Size)> = [] }
+// Where an offer is: its title's index, and then its own among that title's offers.
+data OfferId { title: Size, at: Size }
+
+// A medium that may be listed, with its score so far and the offers that it makes.
+data Candidate { reading: Reading, offers: List<OfferId> = [] }
 
 data Scores { candidates: Map<Text, Candidate>, titles: List<ShortTitle> = [] }
 
@@ -72,8 +56,8 @@ fn Scores.add_title(edit self, archive: Archive, outlook: Outlook, title: Title)
     if not replica.is_unproven(outlook.through) or coverage.media.has(replica.medium) { continue }
     at = @candidates.position(replica.medium) else continue
     edit candidate = @candidates.value_at(at)
-    if candidate.offers.last()?.0 == index { continue }  // Two copies on one tape count as one.
-    candidate.offers.push((index, offers.size))
+    if candidate.offers.last()?.title == index { continue }  // Two copies on a tape count as one.
+    candidate.offers.push(OfferId { title: index, at: offers.size })
     gain = gain_at(candidate.reading.site, title.rule, coverage)
     offers.push(Offer { candidate: at, gain })
   }
@@ -99,35 +83,50 @@ fn Scores.tally(edit self, index: Size, change: Int) {
   }
 }
 
-// A title may be on every tape, so its offers are weighed again only if some may have changed.
+// Brings the scores up to date with a reading. A title may be on every tape, so two shortcuts avoid
+// weighing its offers again. Each names the lemma, in proofs/reading_order.stet, that justifies it.
 fn Scores.suppose_pass(edit self, passed: Size) {
   site = copy @candidates.value_at(passed).reading.site
-  for (index, at) in replace(edit @candidates.value_at(passed).offers, []) {
-    gain = @titles[index].offers[at].gain
-    if not @titles[index].need.is_helped_by(gain) { continue }
-    need = @titles[index].need.after(gain)
+  for id in replace(edit @candidates.value_at(passed).offers, []) {
+    need = @titles[id.title].need
+    gain = @titles[id.title].offers[id.at].gain
 
-    // No site is taken, and every offer still helps if even the least gain does.
-    if gain is :extra_copy and need.is_helped_by(:extra_copy) {
-      @titles[index].need = need
-      continue
+    // By `no_help_is_no_change`, the title's other offers are worth just what they were.
+    if not need.is_helped_by(gain) { continue }
+
+    if gain is :extra_copy and need.after(gain).is_helped_by(:extra_copy) {
+      // The title has a copy at this site already, so it isn't rescued and no offer's gain changes.
+      // By `every_offer_still_helps`, no score changes either.
+      @titles[id.title].need = need.after(gain)
+    } else {
+      @weigh_again(id.title, gain, site)
     }
-
-    @tally(index, -1)
-    edit title = @titles[index]
-    title.need = need
-    for edit offer in title.offers {
-      if @candidates.value_at(offer.candidate).reading.site == site { offer.gain = :extra_copy }
-    }
-
-    @tally(index, 1)
   }
 }
 
-// The least comes first. The candidates are in order of name, so a position settles a tie.
-fn Scores.rank(self, at: Size) -> (Int, Int, Size) {
-  reading = @candidates.value_at(at).reading
-  (-reading.rescues, -reading.helps, at)
+// Gives a title a trusted copy at this site, and corrects the score of each medium that it's on.
+fn Scores.weigh_again(edit self, index: Size, gain: Gain, site: Str) {
+  @tally(index, -1)
+  edit title = @titles[index]
+  title.need = title.need.after(gain)
+  for edit offer in title.offers {
+    if @candidates.value_at(offer.candidate).reading.site == site { offer.gain = :extra_copy }
+  }
+
+  @tally(index, 1)
+}
+
+// A candidate's score when it joined the queue.
+data Rank { rescues: Int, helps: Int, candidate: Size }
+
+fn Scores.rank(self, candidate: Size) -> Rank {
+  reading = @candidates.value_at(candidate).reading
+  Rank { rescues: reading.rescues, helps: reading.helps, candidate }
+}
+
+// The candidates are in order of name, so a position settles a tie.
+fn is_better(a: Rank, b: Rank) -> Bool {
+  (-a.rescues, -a.helps, a.candidate) < (-b.rescues, -b.helps, b.candidate)
 }
 
 // Lists some of these readable media, best first, until none helps a title or there are `limit`.
@@ -151,22 +150,23 @@ pub fn best_first(
     if outlook.judges(archive, name) { scores.add_title(archive, outlook, title) }
   }
 
-  var queue = Heap.of(List.filled_by(media.size, at => scores.rank(at)), (a, b) => a < b)
+  var queue = Heap.of(List.filled_by(media.size, at => scores.rank(at)), is_better)
   var readings = List<Reading>()
   while readings.size != limit {
-    queued = queue.pop((a, b) => a < b) else break
-    at = queued.2
+    queued = queue.pop(is_better) else break
 
-    // A score can only fall, so the first in the queue is the best if its rank is up to date.
-    if scores.rank(at) != queued {
-      queue.push(scores.rank(at), (a, b) => a < b)
+    // By `help_never_starts`, a score can only fall. So the first in the queue is the best if its
+    // rank is up to date.
+    rank = scores.rank(queued.candidate)
+    if rank != queued {
+      queue.push(rank, is_better)
       continue
     }
 
-    reading = scores.candidates.value_at(at).reading
+    reading = scores.candidates.value_at(rank.candidate).reading
     if reading.helps == 0 { break }
     readings.push(reading)
-    scores.suppose_pass(at)
+    scores.suppose_pass(rank.candidate)
   }
 
   readings
