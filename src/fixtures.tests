@@ -2,7 +2,7 @@
 import time { Date }
 import ./archive { Archive }
 import ./event_log
-import ./policy { Policy }
+import ./policy { Policy, Rule }
 
 pub const today = Date { year: 2025, month: 6, day: 1 }
 
@@ -10,6 +10,24 @@ pub const policy_json = `{"sites": ["london", "leeds", "vault"],`
   + ` "check_every_days": {"tape": 365, "disk": 30},`
   + ` "classes": {"master": {"copies": 3, "sites": 2, "required_sites": ["vault"]},`
   + ` "news": {"copies": 2}, "drama": {"copies": 2, "sites": 2}}}`
+
+// The policy's sites, for a test to generate.
+pub type Site = london | leeds | vault
+
+pub type Copies = Int where 1 <= it <= 5
+pub type Sites = Int where 1 <= it <= 3
+
+// A rule for the class master, for a test to generate.
+pub data MasterRule { copies: Copies, sites: Sites, required: List<Site> }
+
+// The usual policy, but with this rule for masters.
+pub fn policy_with(master: MasterRule) -> Policy {
+  usual = Policy.parse(policy_json)
+  var classes = copy usual.classes
+  required_sites = Set.of(master.required.map(site => "{site.name}"))
+  classes["master"] = Rule { copies: master.copies, sites: master.sites, required_sites }
+  Policy { ..usual, classes }
+}
 
 // By `today`, a copy from January is still trusted on a tape, but has lapsed on a disk.
 pub const opening = """

@@ -4,11 +4,9 @@ import time { Date }
 import ./archive { Archive, Breach, Refused }
 import ./event_log { BadLine }
 import ./events { CopyName, Event, Target }
-import ./fixtures
+import ./fixtures { Site }
 import ./health
 import ./lineage { Standing }
-
-type Site = london | leeds | vault
 
 // These repeat the fixtures' policy and opening lines.
 table Film | copies: Int | sites: Int | needs_vault: Bool {
@@ -358,7 +356,7 @@ fn trial_after(steps: [Step]) -> Trial {
   trial
 }
 
-pub fn archive_after(steps: [Step]) -> Archive { trial_after(steps).current() }
+fn expect_match_after(steps: [Step]) { _ = trial_after(steps) }
 
 // The log of these steps, and the day that they end on.
 pub fn log_after(steps: [Step]) -> (Text, Date) {
@@ -367,7 +365,7 @@ pub fn log_after(steps: [Step]) -> (Text, Date) {
 }
 
 test "standings, endangered titles, discards and breaches match the model" (steps: Steps) {
-  _ = archive_after(steps)
+  expect_match_after(steps)
 }
 
 // Every copy's condition, if this tape is now found damaged.
@@ -404,7 +402,7 @@ test "a step goes by its own date, on either side of each due date" {
     steps.extend([:check_tape(tape, true), :duplicate(0, tape), :migrate(:a, tape)])
   }
 
-  for step in steps { _ = archive_after(waits + [step, :wait(:year)]) }
+  for step in steps { expect_match_after(waits + [step, :wait(:year)]) }
 }
 
 test "every order of four checks or copyings along a chain matches the model" {
@@ -413,7 +411,7 @@ test "every order of four checks or copyings along a chain matches the model" {
   for a in choices {
     for b in choices {
       for c in choices {
-        for d in choices { _ = archive_after([a, b, c, d]) }
+        for d in choices { expect_match_after([a, b, c, d]) }
       }
     }
   }
@@ -435,7 +433,7 @@ test "every order of three steps after a tape's failure matches the model" {
 
   for a in choices {
     for b in choices {
-      for c in choices { _ = archive_after([:check_tape(:v, false), a, b, c]) }
+      for c in choices { expect_match_after([:check_tape(:v, false), a, b, c]) }
     }
   }
 }
@@ -459,7 +457,7 @@ test "every order of three steps around a reading with bad files matches the mod
 
   for a in choices {
     for b in choices {
-      for c in choices { _ = archive_after(chain + [a, b, c]) }
+      for c in choices { expect_match_after(chain + [a, b, c]) }
     }
   }
 }
@@ -484,7 +482,7 @@ test "every order of three steps between rounds of routine checks matches the mo
 
   for a in choices {
     for b in choices {
-      for c in choices { _ = archive_after(round + [a] + round + [b, c] + round) }
+      for c in choices { expect_match_after(round + [a] + round + [b, c] + round) }
     }
   }
 }

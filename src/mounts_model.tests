@@ -1,15 +1,16 @@
-// Compares `mounts.choose` with a slow model, in the words of the ticket. The model keeps no
-// scores. It finds what a reading does by recording it in a copy of the archive.
+// Compares `mounts.choose` with a slow model, in the words of README.md's "Choosing media to
+// read". The model keeps no scores. It finds what a reading does by recording it in a copy of the
+// archive.
 import random
 import time { Date }
 import ./archive { Archive }
 import ./event_log
-import ./fixtures
+import ./fixtures { MasterRule, Site }
 import ./health
 import ./model
 import ./mounts { Request }
 import ./outlook { Unmendable }
-import ./policy { Policy, Rule, Shortfall }
+import ./policy { Policy, Shortfall }
 import ./reading_order { Reading }
 import ./events
 
@@ -90,8 +91,8 @@ fn slow_unmendable(take archive: Archive, request: Request) -> List<Unmendable> 
 
 // Compares the answer with the model's, and then adds its readings to the log's text, to see that
 // they do what it said.
-fn expect_right_answer(rules: Policy, log: Str, today: Date, request: Request) {
-  archive = event_log.replay(rules, log, today)
+fn expect_right_answer(policy: Policy, log: Str, today: Date, request: Request) {
+  archive = event_log.replay(policy, log, today)
   answer = mounts.choose(archive, request)
   forecast = answer.forecast
   expect answer.readings == slow_readings(archive, request)
@@ -102,12 +103,12 @@ fn expect_right_answer(rules: Policy, log: Str, today: Date, request: Request) {
   }
 
   longer = log + answer.readings.map(reading => "{today} passed {reading.medium}\n").join("")
-  later = event_log.replay(rules, longer, answer.through)
+  later = event_log.replay(policy, longer, answer.through)
   expect forecast.short_with == short_titles(later, request)
   if request.free is some(freed) {
     if not forecast.short_with.is_empty() { return }
     for day in [today, answer.through] {
-      expect event_log.with_discard(rules, longer, day, [:all_on(freed)]) succeeds
+      expect event_log.with_discard(policy, longer, day, [:all_on(freed)]) succeeds
     }
   } else {
     expect health.endangered(later).map(entry => entry.title).sorted()
@@ -115,12 +116,7 @@ fn expect_right_answer(rules: Policy, log: Str, today: Date, request: Request) {
   }
 }
 
-type Site = london | leeds | vault
-type Copies = Int where 1 <= it <= 4
-type Sites = Int where 1 <= it <= 3
 type FewMedia = Int where 1 <= it <= 3
-
-data Class { copies: Copies, sites: Sites, required: List<Site> }
 
 // These are on either side of the fixtures' two intervals.
 table Horizon | days: Int {
@@ -134,29 +130,24 @@ table Horizon | days: Int {
 data Options { horizon: Horizon, site: Site?, limit: FewMedia? }
 
 // Tries these options, and the day alone, with no medium to free and then with each that could be.
-fn expect_right_answers(master: Class, log: Str, today: Date, options: Options) {
-  usual = Policy.parse(fixtures.policy_json)
-  var classes = copy usual.classes
-  required_sites = Set.of(master.required.map(site => "{site.name}"))
-  classes["master"] = Rule { copies: master.copies, sites: master.sites, required_sites }
-  rules = Policy { ..usual, classes }
-
+fn expect_right_answers(master: MasterRule, log: Str, today: Date, options: Options) {
+  policy = fixtures.policy_with(master)
   var choices: List<Text?> = [none]
-  for name, medium in event_log.replay(rules, log, today).media {
+  for name, medium in event_log.replay(policy, log, today).media {
     if not medium.titles.is_empty() { choices.push(name) }
   }
 
   through = today.plus_days(options.horizon.days)
   site = options.site.map(site => "{site.name}")
   for free in choices {
-    expect_right_answer(rules, log, today, Request { through, free })
-    expect_right_answer(rules, log, today, Request { through, free, site, limit: options.limit })
+    expect_right_answer(policy, log, today, Request { through, free })
+    expect_right_answer(policy, log, today, Request { through, free, site, limit: options.limit })
   }
 }
 
 test "after any history, the answer matches the model and its readings do what it says" (
   steps: model.Steps,
-  master: Class,
+  master: MasterRule,
   options: Options,
 ) {
   (log, today) = model.log_after(steps)
@@ -188,7 +179,7 @@ fn crowded_log(seed: u64) -> Text {
 
 test "so it does where many titles share overdue tapes" (
   seed: u64,
-  master: Class,
+  master: MasterRule,
   options: Options,
 ) {
   expect_right_answers(master, crowded_log(seed), fixtures.today, options)

@@ -1,6 +1,5 @@
 import ./event_log
 import ./fixtures
-import ./model
 
 fn plan_after(title: Str, events: Str) -> Plan { for_title(fixtures.archive_after(events), title) }
 
@@ -42,35 +41,4 @@ test "a lapsed copy is checked if it's needed only as a source" {
     fixtures.today,
   )
   expect for_title(archive, "storm") == Plan { checks: [0], copy_to_sites: ["vault"], source: 0 }
-}
-
-fn carry_out(edit archive: Archive, name: Str, plan: Plan) {
-  today = archive.today
-  for at in plan.checks {
-    archive.record(today, :passed(:one(archive.copy_name(name, at))))
-  }
-
-  for index, site in plan.copy_to_sites + List<Text>.filled(plan.copies_anywhere, "london") {
-    source = plan.source else panic("new copies need a source")
-    archive.record(today, :medium("{name}-{index}", "disk", site))
-    archive.record(today, :copied(archive.copy_name(name, source), "{name}-{index}"))
-  }
-}
-
-test "a plan closes the gap with no step to spare, unless nothing is left to copy" (
-  steps: model.Steps,
-) {
-  var archive = model.archive_after(steps)
-  for name in archive.titles.keys() {
-    title = archive.title(name)
-    plan = for_title(archive, name)
-    gap = title.shortfall(archive.media, archive.today)?.gap() else 0
-    expect plan.checks.size + plan.new_copies() == gap
-    if title.lineage.copies.all(replica => replica.fate != :held or replica.condition is :damaged) {
-      expect plan.source is none and plan.checks.is_empty()
-    } else {
-      carry_out(edit archive, name, plan)
-      expect archive.title(name).shortfall(archive.media, archive.today) is none
-    }
-  }
 }

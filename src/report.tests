@@ -1,12 +1,8 @@
 // The proofs stop at a Plan, so this does what its printed text says, as an archivist would.
 import ./event_log
-import ./fixtures
+import ./fixtures { MasterRule, Site }
 import ./model
-import ./policy { Policy, Rule }
-
-type Copies = Int where 1 <= it <= 5
-type Sites = Int where 1 <= it <= 3
-type Site = london | leeds | vault
+import ./policy { Policy }
 
 // The events that carry out the printed plans, with each new copy on a new disk.
 fn events_for(printed: Str, any_site: Str) -> List<Text> {
@@ -36,43 +32,46 @@ fn add_copy(edit events: List<Text>, title: Str, source: Str, site: Str) {
   )
 }
 
+// Each step adds at most one trusted copy. One more is needed only to check a source, where none is
+// trusted and the required sites take up every copy.
+fn expect_no_spare_step(archive: Archive, name: Str) {
+  title = archive.title(name)
+  planned = plan.for_title(archive, name)
+  lacking = title.shortfall(archive.media, archive.today) else {
+    expect planned == plan.Plan {}
+    return
+  }
+
+  copies = title.lineage.copies
+  unproven = copies.filter(replica => replica.is_unproven(archive.today))
+  has_trusted = copies.any(replica => replica.standing(archive.today) is :trusted)
+  needs_source = not has_trusted
+    and not unproven.is_empty()
+    and lacking.gap() == lacking.required_sites.size
+    and not unproven.any(replica => lacking.required_sites.has(archive.media[replica.medium].site))
+  expect planned.checks.size + planned.new_copies() == lacking.gap() + Int(needs_source)
+
+  // It asks for an outside source just if there's nothing left to check or to copy.
+  if not has_trusted and unproven.is_empty() {
+    expect planned.source is none and planned.checks.is_empty()
+  } else if planned.new_copies() > 0 {
+    expect planned.source is not none
+  }
+}
+
 test "under any rule, a plan has no step to spare, and doing what it prints leaves no title short" (
   steps: model.Steps,
-  copies: Copies,
-  sites: Sites,
-  required: List<Site>,
+  master: MasterRule,
   any_site: Site,
 ) {
-  usual = Policy.parse(fixtures.policy_json)
-  var classes = copy usual.classes
-  classes["master"] = Rule {
-    copies,
-    sites,
-    required_sites: Set.of(required.map(site => "{site.name}")),
-  }
-
-  rules = Policy { ..usual, classes }
   (log, today) = model.log_after(steps)
-  archive = event_log.replay(rules, log, today)
-  ranking = health.endangered(archive)
-  if ranking.is_empty() { return }
+  for policy in [Policy.parse(fixtures.policy_json), fixtures.policy_with(master)] {
+    archive = event_log.replay(policy, log, today)
+    for name in archive.titles.keys() { expect_no_spare_step(archive, name) }
 
-  // Each step adds at most one trusted copy. One more is needed only to check a source, where none
-  // is trusted and the required sites take up every copy.
-  for entry in ranking {
-    planned = plan.for_title(archive, entry.title)
-    extra = planned.checks.size + planned.new_copies() - entry.shortfall.gap()
-    needs_source = entry.trusted == 0
-      and entry.unproven > 0
-      and entry.shortfall.gap() == entry.shortfall.required_sites.size
-      and not archive.title(entry.title).lineage.copies.any(replica => {
-        replica.is_unproven(today)
-          and entry.shortfall.required_sites.has(archive.media[replica.medium].site)
-      })
-
-    expect extra == Int(needs_source)
+    ranking = health.endangered(archive)
+    if ranking.is_empty() { continue }
+    work = events_for(plans(archive, ranking), any_site.name).map(event => "{today} {event}\n")
+    expect health.endangered(event_log.replay(policy, log + work.join(""), today)) == []
   }
-
-  work = events_for(plans(archive, ranking), any_site.name).map(event => "{today} {event}\n")
-  expect health.endangered(event_log.replay(rules, log + work.join(""), today)) == []
 }
