@@ -2,6 +2,7 @@
 # Reads one huge tape, on which every other file is bad. That takes about a second, but minutes if
 # each copy has to be looked for among all those that the line names.
 set -eu
+. "$(dirname "$0")/helpers.sh"
 titles=${TITLES:-300000}
 
 cat > policy.json <<END
@@ -22,9 +23,7 @@ awk -v titles="$titles" -v day=2025-01-01 'BEGIN {
   print ""
 }' > log.txt
 
-code=0
-timeout 40 "$PROGRAM" -p policy.json -l log.txt status --on 2025-01-01 > out || code=$?
-[ "$code" = 1 ] || { echo "status exited with $code, not 1"; exit 1; }
+expect_exit 1 -t 40 status --on 2025-01-01
 
 # Each bad file also puts its migration in doubt.
 grep -q "^Endangered on 2025-01-01: $((titles / 2)) of " out

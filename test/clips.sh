@@ -2,7 +2,7 @@
 # With 30 clips that are on each of 30,000 tapes, mounts takes at most about twice as long as status,
 # whatever the clips lack and however late the reading comes that mends them.
 set -eu
-. "$(dirname "$0")/timing.sh"
+. "$(dirname "$0")/helpers.sh"
 own=${TITLES_PER_TAPE:-7}
 
 # Writes a policy that has this rule for the clips.
@@ -32,21 +32,21 @@ awk -v own="$own" -v day=2020-01-01 'BEGIN {
 
 # compare THROUGH OPTION...
 compare() {
-  timed status 120 -l log.txt status --on "$1"
-  timed found "$(times_as_long 2)" -l log.txt mounts --on 2027-01-08 --through "$@"
+  expect_exit 1 status --on "$1"
+  expect_exit 1 -t "$(times_as_long 2)" mounts --on 2027-01-08 --through "$@"
 }
 
 clips_need '"copies": 3, "sites": 2, "required_sites": ["vault"]'
 compare 2027-01-08
-grep -q '^Media to read on 2027-01-08: 10001$' found
+grep -q '^Media to read on 2027-01-08: 10001$' out
 compare 2028-06-01
-grep -q '^Media to read on 2027-01-08: 30001$' found
-grep -q ' 0 with them$' found
+grep -q '^Media to read on 2027-01-08: 30001$' out
+grep -q ' 0 with them$' out
 compare 2028-06-01 --free A0
 compare 2028-06-01 --site here
 
 for rule in '"copies": 1, "sites": 22' '"copies": 25000' '"copies": 40000, "required_sites": ["vault"]'; do
   clips_need "$rule"
   compare 2028-06-01
-  grep -q '^Media to read on 2027-01-08: 3000[01]$' found
+  grep -q '^Media to read on 2027-01-08: 3000[01]$' out
 done

@@ -1,6 +1,7 @@
 #!/bin/sh
 # Runs each command on a large archive: 100 titles to a tape, with each tape migrated twice.
 set -eu
+. "$(dirname "$0")/helpers.sh"
 tapes=${TAPES:-1000}
 
 cat > policy.json <<END
@@ -24,13 +25,11 @@ awk -v tapes="$tapes" -v day="$(date +%F)" 'BEGIN {
   }
 }' > log.txt
 
-run() { "$PROGRAM" -p policy.json -l log.txt "$@" > out && echo 0 || echo $?; }
-
-[ "$(run status)" = 1 ]
+expect_exit 1 status
 [ "$(grep -c '2 copies, 2 sites$' out)" = $((tapes * 10)) ]
-[ "$(run plan)" = 1 ]
+expect_exit 1 plan
 [ "$(grep -c '^  check' out)" = $((tapes * 20)) ]
-[ "$(run show v1-1)" = 0 ]
-[ "$(run discard A0)" = 1 ]
-[ "$(run discard A1 A2)" = 0 ]
-[ "$(run discard B2)" = 1 ]
+expect_exit 0 show v1-1
+expect_exit 1 discard A0
+expect_exit 0 discard A1 A2
+expect_exit 1 discard B2

@@ -1,6 +1,7 @@
 #!/bin/sh
 # Chooses readings for a million titles on 30,000 tapes, a third of them overdue, and then logs them.
 set -eu
+. "$(dirname "$0")/helpers.sh"
 groups=${TAPE_GROUPS:-10000}
 
 cat > policy.json <<END
@@ -28,13 +29,9 @@ awk -v groups="$groups" -v day=2020-01-01 'BEGIN {
   }
 }' > log.txt
 
-run() {
-  timeout 60 "$PROGRAM" -p policy.json -l log.txt "$@" --on 2027-01-08 > out && echo 0 || echo $?
-}
-
 # A rescues its group, which leaves B nothing to add, and C provides the second site.
 overdue=$(((groups + 2) / 3))
-[ "$(run mounts)" = 1 ]
+expect_exit 1 -t 60 mounts --on 2027-01-08
 [ "$(head -n 1 out)" = "Media to read on 2027-01-08: $((overdue * 2))" ]
 [ "$(grep -c ' A[0-9]* *here  *100  *100$' out)" = $overdue ]
 [ "$(grep -c ' C[0-9]* *there  *0  *100$' out)" = $overdue ]
@@ -42,4 +39,4 @@ overdue=$(((groups + 2) / 3))
   = "Titles short on 2027-01-08: $((overdue * 100)) without these readings, 0 with them" ]
 
 awk '$1 ~ /^[0-9]+$/ { print "2027-01-08 passed", $2 }' out >> log.txt
-[ "$(run status)" = 0 ]
+expect_exit 0 -t 60 status --on 2027-01-08

@@ -1,6 +1,7 @@
 #!/bin/sh
 # Discards while another program has the log open, on a real disk.
 set -eu
+. "$(dirname "$0")/helpers.sh"
 
 cat > policy.json <<END
 {"sites": ["here"], "check_every_days": {"tape": 36500}, "classes": {"news": {"copies": 1}}}
@@ -16,13 +17,11 @@ cat > log.txt <<END
 2020-01-01 migrated A to C
 END
 
-run() { "$PROGRAM" -p policy.json -l log.txt "$@" > out && echo 0 || echo $?; }
-
 ln log.txt hard-link.txt
 exec 3>> log.txt
-[ "$(run discard C)" = 0 ]
+expect_exit 0 discard C
 echo "$(date +%F) failed B" >&3
-[ "$(run discard A)" = 1 ] || { echo "the last good copy wasn't kept: $(cat out)"; exit 1; }
+expect_exit 1 discard A  # It's now the last good copy.
 [ "$(tail -n 2 log.txt | cut -d ' ' -f 2-)" = "$(printf 'discarded C\nfailed B')" ]
 cmp log.txt hard-link.txt
 
@@ -30,13 +29,10 @@ cmp log.txt hard-link.txt
 for n in $(seq 40); do echo "$(date +%F) copied storm@A to C"; done >&3
 (for n in $(seq 3000); do echo "# result $n" >&3; sleep 0; done) &
 for n in $(seq 2 41); do
-  case $(run discard "storm@C:$n" 2> err) in
-    0) echo "storm@C:$n" ;;
-    2) grep -q 'nothing was added' err ;;
-    *) exit 1 ;;
-  esac
+  expect_exit "0 2" discard "storm@C:$n"
+  if [ "$code" = 0 ]; then echo "storm@C:$n"; else grep -q 'nothing was added' err; fi
 done > logged
 wait
 [ "$(sed -n 's/^# result //p' log.txt)" = "$(seq 3000)" ]
 [ "$(sed -n 's/^[0-9-]* discarded storm/storm/p' log.txt)" = "$(cat logged)" ]
-[ "$(run status)" = 0 ]
+expect_exit 0 status

@@ -1,6 +1,7 @@
 #!/bin/sh
 # Changes the policy while a discard waits for its turn at the log, on a real disk.
 set -eu
+. "$(dirname "$0")/helpers.sh"
 
 policy() {
   echo '{"sites": ["here"], "check_every_days": {"tape": 36500}, "classes": {"news": {"copies": '"$1"'}}}'
@@ -20,19 +21,18 @@ policy 1 > policy.json
 touch -t 202001010000 policy.json
 exec 3< log.txt
 flock 3
-"$PROGRAM" -p policy.json -l log.txt discard A > out 3<&- &
+(exec 3<&-; expect_exit 1 discard A) &
 sleep 1
 policy 2 > policy.json
 touch -t 202001010000 policy.json
 exec 3<&-
-wait $! && code=0 || code=$?
-[ "$code" = 1 ] || { echo "the discard exited with $code, not 1: $(cat out)"; exit 1; }
+wait $!
 cmp log.txt before.txt
 
 # A policy from a pipe can be read only once.
-policy 1 | "$PROGRAM" -p /dev/stdin -l log.txt discard -n A > out
+policy 1 | expect_exit 0 -p /dev/stdin discard -n A
 mkfifo pipe
 { policy 1 > pipe; rm pipe; } &
-timeout 20 "$PROGRAM" -p pipe -l log.txt discard A > out
+expect_exit 0 -t 20 -p pipe discard A
 wait
 [ "$(cat out)" = "Allowed, and logged" ]

@@ -1,6 +1,7 @@
 #!/bin/sh
-# Runs the built program, $PROGRAM, with the real clock and time zones. It starts in an empty folder.
+# Runs the built program with the real clock and time zones.
 set -eu
+. "$(dirname "$0")/helpers.sh"
 
 cat > policy.json <<END
 {"sites": ["here"], "check_every_days": {"tape": 30}, "classes": {"news": {"copies": 1}}}
@@ -17,23 +18,14 @@ $today ingested storm to A
 $today migrated A to B
 END
 
-expect_exit() {
-  expected=$1
-  shift
-  code=0
-  "$PROGRAM" -p policy.json -l log.txt "$@" > out 2>&1 || code=$?
-  [ "$code" = "$expected" ] || { echo "$*: exited with $code, not $expected: $(cat out)"; exit 1; }
-}
-
 expect_exit 0 status
 expect_exit 1 status --on 9999-12-31
 expect_exit 2 show mars
 
 # A pipe will do for a dry run, but can't be added to.
-cat log.txt | "$PROGRAM" -p policy.json -l /dev/stdin discard -n A > out
+cat log.txt | expect_exit 0 -l /dev/stdin discard -n A
 mkfifo pipe
-timeout 10 "$PROGRAM" -p policy.json -l pipe discard A 2> out && code=0 || code=$?
-[ "$code" = 2 ]
+expect_exit 2 -t 10 -l pipe discard A
 
 # The log may be in another folder, behind a link.
 mkdir records

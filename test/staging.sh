@@ -2,6 +2,7 @@
 # Passes a large archive through one staging disk, 100 titles at a time. That takes about a second,
 # but minutes if each batch has to look through the ones before it.
 set -eu
+. "$(dirname "$0")/helpers.sh"
 batches=${BATCHES:-3000}
 
 cat > policy.json <<END
@@ -27,9 +28,7 @@ awk -v batches="$batches" -v day=2025-01-01 'BEGIN {
   print day, "failed staging"
 }' > log.txt
 
-code=0
-timeout 40 "$PROGRAM" -p policy.json -l log.txt status --on 2025-01-01 > out || code=$?
-[ "$code" = 1 ] || { echo "status exited with $code, not 1"; exit 1; }
+expect_exit 1 -t 40 status --on 2025-01-01
 
 # The failure puts just the last batch in doubt.
 grep -q '^Endangered on 2025-01-01: 100 of ' out

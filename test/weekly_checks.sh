@@ -2,7 +2,7 @@
 # Ten years of weekly checks take at most about three times as long as the last week's alone,
 # whatever else happens between them, and for every command.
 set -eu
-. "$(dirname "$0")/timing.sh"
+. "$(dirname "$0")/helpers.sh"
 titles=${TITLES:-200000}
 
 cat > policy.json <<END
@@ -50,10 +50,14 @@ write_log() {
   }'
 }
 
+# compare CODE COMMAND...
 compare() {
-  timed expected 120 -l last-week.txt "$@"
-  timed found "$(times_as_long 3)" -l every-week.txt "$@"
-  cmp expected found
+  expected=$1
+  shift
+  expect_exit "$expected" -l last-week.txt "$@"
+  mv out last-week.out
+  expect_exit "$expected" -t "$(times_as_long 3)" -l every-week.txt "$@"
+  cmp last-week.out out
 }
 
 # On this day, only the last week's checks still count.
@@ -61,11 +65,12 @@ on=2125-10-03
 for history in at-once week-by-week many-disks eventful; do
   write_log $history 520 > last-week.txt
   write_log $history 1 > every-week.txt
-  compare status --on $on
-  grep -q "^Endangered on $on: $([ $history = eventful ] && echo 1 || echo 0) of " found
+  short=$([ $history = eventful ] && echo 1 || echo 0)
+  compare "$short" status --on $on
+  grep -q "^Endangered on $on: $short of " out
 done
 
-compare plan --on $on
-compare mounts --on $on
-compare show v7 --on $on
-compare discard -n A0
+compare 1 plan --on $on
+compare 1 mounts --on $on
+compare 0 show v7 --on $on
+compare 1 discard -n A0
