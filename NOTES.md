@@ -31,11 +31,9 @@
 - A copy is trusted through the day that its check is due. Unless its medium has failed, a new copy is
   trusted before its first check, but no longer than its source was going to be. So the only copy that
   was ever checked may be discarded in favor of new ones that weren't.
-- `failed MEDIUM` damages every copy that the medium has held since its last `passed MEDIUM`, with or
-  without `except`, even one that is gone. Losing a medium casts no doubt, but a failure may still be
-  logged for a lost or discarded copy or medium, and does.
-- Doubt never reaches a source or a sibling. It stops at a copy that has passed its own check, even in
-  the reading that found the damage. A copy in doubt needs its own check even if its source recovers.
+- Doubt comes only from a failure, which may be logged even for a lost or discarded copy or medium. It
+  never reaches a source or a sibling, and stops at a copy that has passed its own check, even in the
+  reading that found the damage.
 
 ### The log
 - Events of one day go by their order in the log.
