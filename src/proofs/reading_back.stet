@@ -62,12 +62,6 @@ spec fn says_discarded(line: [u8], date: Date, targets: [Target]) -> Bool {
 proof fn name_has_no_separator(name: Str) {
   about is_name(name)
   claim if is_name(name) { not name.bytes.has('@') and not name.bytes.has(':') }
-
-  prove every at, byte in name.bytes {
-    if byte is '@' | ':' { utf8_chars(name).has(Int(byte)) }
-  } by {
-    utf8_chars_cut(name, at)
-  }
 }
 
 proof fn line_says_discarded(line: [u8], date: Date, targets: [Target], names: [[u8]]) {
@@ -75,12 +69,8 @@ proof fn line_says_discarded(line: [u8], date: Date, targets: [Target], names: [
   require line == time.date_text(date) + " discarded " + names.join(" ")
   claim says_discarded(line, date, targets)
 
-  prove every at, name in names { is_word(name) } by { prove spells(name, targets[at]) }
-  prove is_word(time.date_text(date))
-
   joined_words_split(names, [])
   word_splits_off("discarded", [' '] + names.join(" "))
-  space_is_skipped(names.join(" "))
   space_is_skipped("discarded " + names.join(" "))
   word_splits_off(time.date_text(date), " discarded " + names.join(" "))
   prove line.word_list() == [time.date_text(date), "discarded"] + names
@@ -103,16 +93,6 @@ proof fn joined_words_split(words: [[u8]], rest: [u8]) {
 proof fn word_splits_off(word: [u8], rest: [u8]) {
   require is_word(word), rest.size == 0 or rest[0] == ' '
   claim (word + rest).word_list() == [word] + rest.word_list()
-
-  prove (word + rest).word_start(0) == 0
-  prove (word + rest).word_end(1) == word.size
 }
 
-proof fn space_is_skipped(rest: [u8]) {
-  claim ([' '] + rest).word_list() == rest.word_list()
-
-  start = rest.word_start(0)
-  if start < rest.size {
-    prove ([' '] + rest).word_end(start + 2) == rest.word_end(start + 1) + 1
-  }
-}
+proof fn space_is_skipped(rest: [u8]) { claim ([' '] + rest).word_list() == rest.word_list() }

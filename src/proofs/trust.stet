@@ -7,9 +7,6 @@ proof fn outcome_trusts_rightly(was: Archive, date: Date, event: Event, now: Arc
   require every title: Text { was.is_outcome(date, event, title, now.copies(title)) }
   claim every title: Text { was.trusts_rightly(date, event, title, now.copies(title)) } by {
     trust_is_explained(was, date, event, title, now.copies(title))
-    if event is :passed_except(medium, names) {
-      good_files_are_trusted(was, date, medium, names, title, now.copies(title))
-    }
   }
 }
 
@@ -20,19 +17,6 @@ proof fn trust_is_explained(was: Archive, date: Date, event: Event, title: Str, 
   }
 
   if event is :copied(source, _) { named_copy_is_held(was, source, title) }
-}
-
-proof fn good_files_are_trusted(
-  was: Archive,
-  date: Date,
-  medium: Str,
-  names: [CopyName],
-  title: Str,
-  now: [Replica],
-) {
-  require was.due(medium, date) is some(due)
-    and was.is_after_pass_except(medium, names, due, title, now)
-  claim was.trusts_just_good_files(medium, names, date, title, now)
 }
 
 // A name stands for at most one copy, so a held copy's name never stands for one that is gone.
@@ -51,17 +35,5 @@ proof fn names_one_copy(name: CopyName, title: Str, copies: [Replica]) {
     every earlier in 0..later {
       not (target.names(title, copies, earlier) and target.names(title, copies, later))
     }
-  } by {
-    count_rises(copies, name.medium, earlier, later)
-    count_rises(copies, name.medium, later, copies.size)
   }
-}
-
-proof fn count_rises(copies: [Replica], medium: Str, at: Int, end: Int) {
-  require 0 <= at < end <= copies.size
-  claim if copies[at].medium == medium {
-    events.count_on(copies[..at], medium) < events.count_on(copies[..end], medium)
-  }
-
-  if end > at + 1 { count_rises(copies, medium, at, end - 1) }
 }
