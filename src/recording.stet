@@ -170,6 +170,21 @@ fn Archive.record_pass_except(edit self, date: Date, medium: Str, names: [CopyNa
   // The bad copies get no pass, since that would vouch for the copies already made from them. The
   // good ones get theirs first, so that doubt stops at them.
   @record_pass(date, :all_on(medium), skipped: failed)
+
+  // Saying this in terms of the names spares the prover its longer search.
+  prove every title: Text {
+    every at, replica in before.copies(title) {
+      if before.is_named(:all_on(medium), title, at)
+          and not before.is_excepted(names, title, at)
+          and replica.condition != :damaged {
+        before.due(medium, date) is some(due)
+          and @copies(title)[at].is_renewal_of(replica, due, before.copies(title).size)
+      } else {
+        @copies(title)[at] == replica
+      }
+    }
+  }
+
   @damage_copies(failed.keys())
 }
 
