@@ -272,7 +272,8 @@ the date of an `ingested` line, so give an old tape the date when it was written
 
 ### Failed checks
 
-`failed COPY` blames one copy, and `failed MEDIUM` all of them. A damaged copy recovers by passing a
+`failed COPY` blames one copy. `failed MEDIUM` blames every copy that the medium has held since its last
+`passed MEDIUM`, with or without `except`, even one that is gone. A damaged copy recovers by passing a
 check that names it, and not by `passed MEDIUM`.
 
 If one reading finds some bad files, write `passed T1 except cup-final@T1`, **and not `passed T1` and
